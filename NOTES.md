@@ -1,0 +1,16 @@
+# Notes
+
+## Open questions about the spec
+- **Which rounding?** The spec says only "rounded". A quotient goes to the nearest whole number (Sainte-Laguë, or Webster), as in the Swiss cantons that elect this way. Always rounding down (D'Hondt) or up (Adams) isn't offered.
+- **Who wins a tie?** The spec only has ties marked. The package returns one of the tied tables, always the same for the same request. That isn't a fair draw, since it depends on the order of the rows and columns.
+- **Are weights whole?** They're taken to be, so that an exact tie has a meaning. Multiplying every weight by 100 to clear two decimal places gives an equally valid table.
+
+## Rules that must always hold
+1. Every row and every column gets exactly its total.
+2. A cell of zero weight gets nothing.
+3. Anyone who divides a cell's weight by its row's and its column's divisors, and rounds, gets that cell.
+4. No tie is hidden, and none is made up: a cell is marked exactly when its quotient ends in one half, and that happens only if another table is just as valid and differs in that cell.
+5. A request is called impossible only if no table could meet it, and the rows and columns that are named show why.
+6. Every request that some table could meet gets an answer, however large or lopsided its numbers.
+
+## Other rules
