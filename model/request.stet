@@ -1,0 +1,72 @@
+// What a caller asks for, and the mistakes that a request can have.
+
+// `weights[row][column]` is a cell's weight. Rows and columns are numbered from 0.
+pub data Request { weights: List<List<Int>>, row_totals: List<Int>, column_totals: List<Int> }
+
+// Why a request makes no sense, wherever its zero weights are.
+pub type Mistake =
+  | wrong_row_count
+  | wrong_row_length(Int)
+  | negative_weight(Int, Int)
+  | negative_row_total(Int)
+  | negative_column_total(Int)
+  | totals_differ(i128, i128)
+
+pub Mistake is Shown {
+  fn text(self) -> Text {
+    match self {
+      :wrong_row_count => "there must be one row of weights for each row total"
+      :wrong_row_length(row) => "row {row} must have one weight for each column total"
+      :negative_weight(row, column) => "the weight in row {row}, column {column} is negative"
+      :negative_row_total(row) => "the total of row {row} is negative"
+      :negative_column_total(column) => "the total of column {column} is negative"
+      :totals_differ(rows, columns) =>
+        "the row totals add up to {rows}, but the column totals add up to {columns}"
+    }
+  }
+}
+
+// Whether `cells` has one item for each of the request's rows and columns.
+pub spec fn Request.fits<T: Exact>(self, cells: [List<T>]) -> Bool {
+  cells.size == @row_totals.size and every row in cells { row.size == @column_totals.size }
+}
+
+pub spec fn Request.is_well_formed(self) -> Bool {
+  @fits(@weights)
+    and every row in @weights {
+      every weight in row { weight >= 0 }
+    }
+    and every total in @row_totals { total >= 0 }
+    and every total in @column_totals { total >= 0 }
+    and @row_totals.sum() == @column_totals.sum()
+}
+
+// Returns the first mistake in the request, if it has any.
+pub fn Request.mistake(self) -> Mistake? {
+  claim (result is none) == @is_well_formed()
+
+  if @weights.size != @row_totals.size { return :wrong_row_count }
+  for row, weights in @weights {
+    if weights.size != @column_totals.size { return :wrong_row_length(row) }
+    if first_negative(weights) is some(column) { return :negative_weight(row, column) }
+  }
+
+  if first_negative(@row_totals) is some(row) { return :negative_row_total(row) }
+  if first_negative(@column_totals) is some(column) { return :negative_column_total(column) }
+
+  rows = wide_sum(@row_totals)
+  columns = wide_sum(@column_totals)
+  if rows != columns { return :totals_differ(rows, columns) }
+  none
+}
+
+fn first_negative(numbers: [Int]) -> Int? { numbers.find_where(number => number < 0) }
+
+// Adds up numbers whose sum may not fit in an Int.
+pub fn wide_sum(numbers: [Int]) -> i128 {
+  claim result == numbers.sum()
+
+  var sum: i128 = 0
+  for number in numbers { sum += number }
+  sum
+}
