@@ -3,6 +3,8 @@
 // `weights[row][column]` is a cell's weight. Rows and columns are numbered from 0.
 pub data Request { weights: List<List<Int>>, row_totals: List<Int>, column_totals: List<Int> }
 
+pub type Side = rows | columns
+
 // Why a request makes no sense, wherever its zero weights are.
 pub type Mistake =
   | wrong_row_count
