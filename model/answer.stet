@@ -1,0 +1,122 @@
+// An answer to a request, the rules that it has to follow, and the check that it does. Nothing here
+// depends on how the answer was found.
+
+import ./fraction { Fraction }
+import ./request { Request, wide_sum }
+
+// The way that a quotient which ends in exactly one half was rounded.
+pub type Tie = rounded_up | rounded_down
+
+// `counts[row][column]` is the cell's weight, divided by `row_divisors[row]` and by
+// `column_divisors[column]`, and rounded to the nearest whole number. `ties[row][column]` is none
+// unless that quotient ends in exactly one half.
+pub data Answer {
+  counts: List<List<Int>>,
+  ties: List<List<Tie?>>,
+  row_divisors: List<Fraction>,
+  column_divisors: List<Fraction>,
+}
+
+pub fn Answer.has_ties(self) -> Bool { @ties.any(row => row.any(tie => tie is not none)) }
+
+pub spec fn meets_totals(request: Request, counts: [List<Int>]) -> Bool {
+  request.fits(counts)
+    and every row, total in request.row_totals { counts[row].sum() == total }
+    and every column, total in request.column_totals { column_sum(counts, column) == total }
+}
+
+pub spec fn column_sum(counts: [List<Int>], column: Int) -> Int {
+  counts.sum(row => row.get(column) else 0)
+}
+
+// Whether `count` is within a half of `weight / (row * column)`, with a tie marked exactly when
+// it's a half away. Both sides of each comparison are multiplied out, so that nothing is divided.
+pub spec fn is_rounded(
+  weight: Int,
+  row: Fraction,
+  column: Fraction,
+  count: Int,
+  tie: Tie?,
+) -> Bool {
+  half = row.numerator.value() * column.numerator.value()
+  quotient = 2 * weight * (row.denominator.value() * column.denominator.value())
+  (lowest, highest) = (2 * count * half - half, 2 * count * half + half)
+
+  lowest <= quotient <= highest
+    and (tie == :rounded_up) == (quotient == lowest)
+    and (tie == :rounded_down) == (quotient == highest)
+}
+
+pub spec fn Answer.is_explained_by_divisors(self, request: Request) -> Bool {
+  request.fits(request.weights)
+    and request.fits(@counts)
+    and request.fits(@ties)
+    and @row_divisors.size == request.row_totals.size
+    and @column_divisors.size == request.column_totals.size
+    and every row in 0..@row_divisors.size {
+      every column in 0..@column_divisors.size {
+        is_rounded(
+          request.weights[row][column],
+          @row_divisors[row],
+          @column_divisors[column],
+          @counts[row][column],
+          @ties[row][column],
+        )
+      }
+    }
+}
+
+// Checks every total and every cell, in exact arithmetic.
+pub fn Answer.is_valid_for(self, request: Request) -> Bool {
+  claim result == (meets_totals(request, @counts) and @is_explained_by_divisors(request))
+
+  (row_count, column_count) = (request.row_totals.size, request.column_totals.size)
+  has_shape(request.weights, row_count, column_count)
+    and has_shape(@counts, row_count, column_count)
+    and has_shape(@ties, row_count, column_count)
+    and @row_divisors.size == row_count
+    and @column_divisors.size == column_count
+    and every row in 0..row_count { wide_sum(@counts[row]) == request.row_totals[row] }
+    and every column in 0..column_count {
+      wide_column_sum(@counts, column) == request.column_totals[column]
+    }
+    and every row in 0..row_count {
+      every column in 0..column_count {
+        check_cell(
+          request.weights[row][column],
+          @row_divisors[row],
+          @column_divisors[column],
+          @counts[row][column],
+          @ties[row][column],
+        )
+      }
+    }
+}
+
+fn has_shape<T>(cells: [List<T>], row_count: Int, column_count: Int) -> Bool {
+  cells.size == row_count and cells.all(row => row.size == column_count)
+}
+
+fn wide_column_sum(counts: [List<Int>], column: Int) -> i128 {
+  claim result == column_sum(counts, column)
+
+  var sum: i128 = 0
+  for row in counts { sum += row[column] }
+  sum
+}
+
+fn check_cell(weight: Int, row: Fraction, column: Fraction, count: Int, tie: Tie?) -> Bool {
+  claim result == is_rounded(weight, row, column, count, tie)
+
+  if weight == 0 { return count == 0 and tie is none }
+
+  // Over a common denominator, the quotient is `excess / (2 * half)` more than the count.
+  half = row.numerator.mul(column.numerator).to_integer()
+  quotient = row.denominator.mul(column.denominator).to_integer().mul_int(weight)
+  excess = quotient.sub(half.mul_int(count)).mul_int(2)
+  match tie {
+    none => excess.magnitude.compare(half.magnitude) < 0
+    some(:rounded_down) => excess.compare(half) == 0
+    some(:rounded_up) => excess.neg().compare(half) == 0
+  }
+}

@@ -1,0 +1,60 @@
+const square = Request { weights: [[3, 1], [0, 8]], row_totals: [2, 4], column_totals: [2, 4] }
+
+// The quotients are 1.5 and 0.25 in the first row, and 0 and 4 in the second.
+fn right_answer() -> Answer {
+  Answer {
+    counts: [[2, 0], [0, 4]],
+    ties: [[:rounded_up, none], [none, none]],
+    row_divisors: [Fraction(2), Fraction(1)],
+    column_divisors: [Fraction(1), Fraction(2)],
+  }
+}
+
+test "a right answer passes" {
+  expect right_answer().is_valid_for(square)
+  expect right_answer().has_ties()
+}
+
+test "a missed total is caught" {
+  expect not right_answer().is_valid_for(Request { ..square, row_totals: [3, 3] })
+  expect not right_answer().is_valid_for(Request { ..square, column_totals: [3, 3] })
+}
+
+test "a table that meets the totals but not the divisors is caught" {
+  expect not Answer { ..right_answer(), counts: [[1, 1], [1, 3]] }.is_valid_for(square)
+}
+
+test "a hidden, reversed or invented tie is caught" {
+  ties: List<List<Tie?>> = each(
+    [[none, none], [none, none]],
+    [[:rounded_down, none], [none, none]],
+    [[:rounded_up, :rounded_down], [none, none]],
+    [[:rounded_up, none], [:rounded_down, none]],
+  )
+  expect not Answer { ..right_answer(), ties }.is_valid_for(square)
+}
+
+test "an answer of the wrong shape is caught" {
+  expect not Answer { ..right_answer(), counts: [[2], [0, 4]] }.is_valid_for(square)
+  expect not Answer { ..right_answer(), ties: [] }.is_valid_for(square)
+  expect not Answer { ..right_answer(), row_divisors: [Fraction(2)] }.is_valid_for(square)
+  expect not Answer { ..right_answer(), column_divisors: [] }.is_valid_for(square)
+  expect not right_answer().is_valid_for(Request { ..square, weights: [[3, 1]] })
+}
+
+// The weight is divided by 2/3 and by 6, which is to say by 4.
+fn passes(weight: Int, count: Int, tie: Tie?) -> Bool {
+  check_cell(weight, Fraction(2, 3), Fraction(6), count, tie)
+}
+
+test passes {
+  5, 1, none          => true
+  5, 2, none          => false
+  7, 2, none          => true
+  7, 1, none          => false
+  6, 1, :rounded_down => true
+  6, 2, :rounded_up   => true
+  6, 2, none          => false
+  0, 0, none          => true
+  0, 1, none          => false
+}
