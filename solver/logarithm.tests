@@ -1,0 +1,32 @@
+type Positive = Int where it > 0
+
+// These were worked out separately, to 80 digits, and then rounded.
+test of_int {
+  1                                    => 0
+  2                                    => 79228162514264337593543950336
+  3                                    => 125573666586150569315490533898
+  10                                   => 263190258962436467100402834429
+  1023                                 => 792169947481431000967041628108
+  9223372036854775807                  => 4991374238398653268380876215131
+  18446744073709551617                 => 5070602400912917605993009149523
+  100000000000000000000000000000000000 => 9211659063685276348514099205022
+}
+
+test "the logarithm of a product is the sum of the logarithms" (a: Positive, b: Positive) {
+  product = Fraction(u64(a)).times(Fraction(u64(b)))
+  expect (of_fraction(product) - of_int(a) - of_int(b)).abs() <= 2
+}
+
+test "neighbors are told apart" (number: u64) {
+  expect of_int(i128(number) + 2) - of_int(i128(number) + 1) > tolerance
+}
+
+test "a long number is as accurate as a short one" {
+  power = Fraction { numerator: Nat.from_u64(1), denominator: Nat.from_u64(3).shl(100_000) }
+  expect of_fraction(power) == -100_000 * one - of_int(3)
+}
+
+test "to_fraction undoes of_fraction" (whole: i16, high: u32, low: u64) {
+  log = i128(whole) * one + (i128(high) << 64) + low
+  expect (of_fraction(to_fraction(log)) - log).abs() <= 1
+}
