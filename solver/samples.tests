@@ -1,0 +1,39 @@
+// Requests for the solver's tests, and what has to be true of any draft.
+
+import random
+import /model/request { Request }
+import ./draft { Draft, Step }
+
+// Three parties in three districts.
+pub const election = Request {
+  weights: [[123, 45, 815], [912, 714, 414], [312, 255, 215]],
+  row_totals: [5, 11, 4],
+  column_totals: [7, 5, 8],
+}
+
+// Returns a request that's known to be possible, since its totals come from a hidden table. About a
+// quarter of its weights are zero.
+pub fn possible_request(seed: Int, most_lines: Int, most_weight: Int, most_count: Int) -> Request {
+  var rng = random.new(seed)
+  var row_totals = List.filled(rng.between(1, most_lines), 0)
+  var column_totals = List.filled(rng.between(1, most_lines), 0)
+  var weights = List.filled(row_totals.size, List.filled(column_totals.size, 0))
+  for row in 0..row_totals.size {
+    for column in 0..column_totals.size {
+      if rng.below(4) == 0 { continue }
+
+      weights[row][column] = rng.between(1, most_weight)
+      count = if rng.below(4) == 0 { 0 } else { rng.between(0, most_count) }
+      row_totals[row] += count
+      column_totals[column] += count
+    }
+  }
+
+  Request { weights, row_totals, column_totals }
+}
+
+pub fn is_consistent(table: Draft) -> Bool {
+  table.cells.all(cell => Step.all.all(step => (table.room(cell, step) else 0) >= 0))
+}
+
+pub fn counts_of(table: Draft) -> List<Int> { table.cells.map(cell => Int(cell.count)) }

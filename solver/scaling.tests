@@ -1,0 +1,33 @@
+import /model/request { Request }
+import ./samples { counts_of, election, is_consistent, possible_request }
+
+test "one row is shared out by the Sainte-Laguë method" {
+  var table = Draft(Request { weights: [[53, 24, 23]], row_totals: [7], column_totals: [7, 0, 0] })
+  meet_total(edit table, 0)
+  expect counts_of(table) == [3, 2, 2]
+}
+
+test "scaling alone settles an ordinary election" {
+  var table = Draft(election)
+  for _ in 0..10 { scale_every_line(edit table) }
+  expect counts_of(table) == [1, 0, 4, 4, 4, 3, 2, 1, 1]
+}
+
+test "each round meets the columns, keeps cells rounded and does no harm" (seed: Int) {
+  var table = Draft(possible_request(seed, 5, each(3, 1000), 6))
+  for _ in 0..3 {
+    expect is_consistent(table)
+    before = table.imbalance()
+    scale_every_line(edit table)
+    expect table.imbalance() <= before
+    expect table.lines[table.row_count..].all(line => line.shortfall == 0)
+  }
+}
+
+test "scaling stops when it stalls" {
+  // The light cell has to get a unit, and it's a long way from one.
+  weights: List<List<Int>> = [[1_000_000_000, 1], [0, 1]]
+  var table = Draft(Request { weights, row_totals: [10, 10], column_totals: [9, 11] })
+  scale(edit table, 0)
+  expect table.imbalance() == 2 and is_consistent(table)
+}
