@@ -33,6 +33,11 @@ pub fn Cell.across(self, line: Int) -> Int {
   if line == @row { @column } else { @row }
 }
 
+// Returns the two lines in the order that a chain passes them, if it adds units after rows.
+pub fn Cell.ends(self, step: Step) -> (Int, Int) {
+  if step is :up { (@row, @column) } else { (@column, @row) }
+}
+
 // Returns the logarithm of the product of divisors that makes the quotient `halves / 2`.
 fn Cell.product_at(self, halves: i128) -> i128 { @log_twice_weight - logarithm.of_int(halves) }
 

@@ -1,0 +1,28 @@
+import /model/request { Request }
+import ./samples { counts_of, is_consistent, possible_request }
+
+test "a chain fills a cell that scaling stalls before" {
+  weights: List<List<Int>> = [[1_000_000_000, 1], [0, 1]]
+  var table = Draft(Request { weights, row_totals: [10, 10], column_totals: [9, 11] })
+  settle(edit table, 0)
+  expect counts_of(table) == [9, 1, 10]
+}
+
+test "opening chains changes no count, and lets a unit move" (seed: Int, side: Side) {
+  var table = Draft(possible_request(seed, 5, 1000, 6))
+  scaling.scale_every_line(edit table)
+  (counts, before) = (counts_of(table), table.imbalance())
+
+  open_chains(edit table, side)
+  expect counts_of(table) == counts and is_consistent(table)
+
+  transfer(edit table)
+  expect is_consistent(table)
+  expect before == 0 or table.imbalance() < before
+}
+
+test "every possible request is settled" (seed: Int) {
+  var table = Draft(possible_request(seed, 6, each(1, 3, Int.max_value()), 6))
+  settle(edit table, 0)
+  expect table.imbalance() == 0 and is_consistent(table)
+}
