@@ -3,7 +3,54 @@
 
 pub module
 
+import ./model/answer
+import ./model/bottleneck
+import ./model/fraction
 import ./model/request
+import ./solver/draft { Draft }
+import ./solver/exact { Solution }
+import ./solver/feasibility
+import ./solver/transfer
 
 pub type Request = request.Request
+pub type Answer = answer.Answer
+pub type Tie = answer.Tie
+pub type Fraction = fraction.Fraction
 pub type Mistake = request.Mistake
+pub type Bottleneck = bottleneck.Bottleneck
+pub type Side = request.Side
+
+pub type Problem = malformed(Mistake) | impossible(Bottleneck)
+
+pub Problem is Shown {
+  fn text(self) -> Text {
+    match self {
+      :malformed(mistake) => "{mistake}"
+      :impossible(reason) => "{reason}"
+    }
+  }
+}
+
+// Returns the table of whole numbers and its divisors. If several tables tie, it returns one of
+// them, and marks the cells in which they differ.
+pub fn solve(wanted: Request) -> Answer fails Problem {
+  claim if succeeds {
+    answer.meets_totals(wanted, result.counts) and result.is_explained_by_divisors(wanted)
+  }
+
+  claim (fails :malformed(_)) == not wanted.is_well_formed()
+  claim if fails :impossible(reason) { reason.is_real(wanted) }
+
+  if wanted.mistake() is some(mistake) { fail :malformed(mistake) }
+  if feasibility.find_bottleneck(wanted) is some(reason) { fail :impossible(reason) }
+
+  found = search(wanted)
+  if not found.is_valid_for(wanted) { panic("the search found an answer that breaks the rules") }
+  found
+}
+
+fn search(possible: Request) -> Answer {
+  var table = Draft(possible)
+  transfer.settle(edit table, 0)
+  Solution(table).answer()
+}

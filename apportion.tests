@@ -1,0 +1,57 @@
+import ./solver/samples { election, possible_request }
+
+fn square(weights: List<List<Int>>, total: Int) -> Request {
+  totals = List.filled(weights.size, total)
+  Request { weights, row_totals: totals, column_totals: totals }
+}
+
+test "an election is apportioned" {
+  found = solve(election)
+  expect found.counts == [[1, 0, 4], [4, 4, 3], [2, 1, 1]]
+  expect not found.has_ties()
+}
+
+test "a tie is marked in each cell that it could change" {
+  found = solve(square([[1, 1], [1, 1]], 1))
+  for row, counts in found.counts {
+    expect counts.sorted() == [0, 1]
+    for column, count in counts {
+      expect found.ties[row][column] == if count == 1 { Tie.rounded_up } else { :rounded_down }
+    }
+  }
+}
+
+test "a race that's closer than the logarithms can see goes to the winner" {
+  // n * (n + 2) is one less than (n + 1) * (n + 1).
+  n = Int.max_value() - each(2..12)
+  expect solve(square([[n, n + 1], [n + 1, n + 2]], 1)).counts == [[0, 1], [1, 0]]
+  expect solve(square([[n + 1, n], [n + 2, n + 1]], 1)).counts == [[1, 0], [0, 1]]
+}
+
+test "a table with nothing in it has an answer" {
+  expect solve(square([], 0)).counts == []
+  expect solve(square([[0, 0], [0, 7]], 0)).counts == [[0, 0], [0, 0]]
+  expect solve(Request { weights: [], row_totals: [], column_totals: [0] }).column_divisors.size
+    == 1
+  expect solve(Request { weights: [[]], row_totals: [0], column_totals: [] }).counts == [[]]
+}
+
+test "a malformed request is refused" {
+  expect solve(square([[1, -1], [1, 1]], 1)) fails :malformed(:negative_weight(0, 1))
+}
+
+test "an impossible request is refused with its reason" {
+  lopsided = Request { weights: [[1, 0], [1, 1]], row_totals: [3, 1], column_totals: [2, 2] }
+  expect solve(lopsided) fails :impossible(Bottleneck {
+    short_side: :rows,
+    rows: [0],
+    columns: [0],
+    needed: 3,
+    available: 2,
+  })
+}
+
+test "every possible request gets a valid answer" (seed: Int) {
+  possible = possible_request(seed, 7, each(1, 4, 1000, Int.max_value()), 5)
+  expect solve(possible).is_valid_for(possible)
+}

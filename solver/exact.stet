@@ -1,0 +1,117 @@
+// Takes a settled draft from logarithms to exact fractions. Logarithms are right about any quotient
+// that's clearly on one side of a half-way point, so fractions are only compared for the rest.
+
+import /model/answer { Answer, Tie }
+import /model/fraction { Fraction }
+import ./draft { Cell, Draft, Step }
+import ./logarithm
+import ./transfer { step_after }
+
+// Each line's `log_divisor` is kept as the logarithm of its exact divisor.
+pub type Solution { pub readonly table: Draft, pub readonly divisors: List<Fraction> }
+
+// Returns a solution in which every count is exactly the rounding of its quotient. The draft has to
+// meet its totals.
+pub fn Solution.new(take table: Draft) -> Solution {
+  divisors = table.lines.map(line => logarithm.to_fraction(line.log_divisor))
+  var solution = Solution { table, divisors }
+  solution.correct()
+  solution
+}
+
+pub fn Solution.set_divisor(edit self, line: Int, take divisor: Fraction) {
+  @table.lines[line].log_divisor = logarithm.of_fraction(divisor)
+  @divisors[line] = divisor
+}
+
+// Returns the factor that would take a cell's quotient to the next half-way point above or below.
+pub fn Solution.room(self, cell: Cell, step: Step) -> Fraction {
+  product = @divisors[cell.row].times(@divisors[cell.column])
+  limit = half_way_product(cell, step)
+  if step is :up { product.over(limit) } else { limit.over(product) }
+}
+
+// Returns the product of divisors that puts a cell's quotient at that half-way point.
+fn half_way_product(cell: Cell, step: Step) -> Fraction {
+  Fraction(2 * u64(cell.weight), u64(2 * cell.count + step.change))
+}
+
+// Where a quotient is, compared with the next half-way point above or below its count.
+pub type Position = before | at | past
+
+pub fn Solution.position(self, cell: Cell, step: Step) -> Position {
+  if (@table.room(cell, step) else return :before) > logarithm.tolerance { return :before }
+
+  room = @room(cell, step)
+  order = room.numerator.compare(room.denominator)
+  if order > 0 { :before } else if order == 0 { :at } else { :past }
+}
+
+// Wherever a quotient is past its half-way point, this moves a divisor just enough to bring it
+// back, which may push others past theirs. That's the Bellman-Ford algorithm. If the pushing comes
+// back around, no divisors fit these counts, and a unit has to move around that ring of cells.
+fn Solution.correct(edit self) {
+  var pushed_by = List<Int?>.filled(@divisors.size, none)
+  var queue = Deque<Int>(), is_queued = List.filled(@divisors.size, true)
+  for line in 0..@divisors.size { queue.push_back(line) }
+
+  while queue.pop_front() is some(line) {
+    is_queued[line] = false
+    step = step_after(@table, line, :rows)
+    for index in copy @table.lines[line].cells {
+      cell = @table.cells[index]
+      if @position(cell, step) is not :past { continue }
+
+      other = cell.across(line)
+      if @pushes_between(other, line, pushed_by) is some(pushes) {
+        // These cells are all at or past a half-way point, so rounding them the other way is right.
+        @table.step(index, step)
+        for push in pushes {
+          @table.step(push.cell, step_after(@table, push.line, :rows).reversed())
+          pushed_by[push.line] = none
+        }
+
+        continue
+      }
+
+      @set_divisor(other, half_way_product(cell, step).over(@divisors[line]))
+      pushed_by[other] = index
+      if not replace(edit is_queued[other], true) { queue.push_back(other) }
+    }
+  }
+}
+
+// A line whose divisor was last moved for the sake of this cell.
+type Push { line: Int, cell: Int }
+
+// Returns the pushes that led from one line to another, if any did.
+fn Solution.pushes_between(self, first: Int, last: Int, pushed_by: [Int?]) -> List<Push>? {
+  var pushes = List<Push>(), line = last
+  while line != first {
+    cell = try pushed_by[line]
+    pushes.push(Push { line, cell })
+    line = @table.cells[cell].across(line)
+  }
+
+  pushes
+}
+
+pub fn Solution.answer(self) -> Answer {
+  row_count = @table.row_count
+  column_count = @divisors.size - row_count
+  var counts = List.filled(row_count, List.filled(column_count, 0))
+  var ties = List.filled(row_count, List<Tie?>.filled(column_count, none))
+  for cell in @table.cells {
+    (row, column) = (cell.row, cell.column - row_count)
+    counts[row][column] = Int(cell.count)
+    if @position(cell, :up) is :at { ties[row][column] = :rounded_down }
+    if @position(cell, :down) is :at { ties[row][column] = :rounded_up }
+  }
+
+  Answer {
+    counts,
+    ties,
+    row_divisors: @divisors[..row_count].map(divisor => divisor.reduced()),
+    column_divisors: @divisors[row_count..].map(divisor => divisor.reduced()),
+  }
+}
