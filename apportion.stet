@@ -7,8 +7,8 @@ import ./model/answer
 import ./model/bottleneck
 import ./model/fraction
 import ./model/request
+import ./solver/divisors
 import ./solver/draft { Draft }
-import ./solver/exact { Solution }
 import ./solver/feasibility
 import ./solver/transfer
 
@@ -52,5 +52,5 @@ pub fn solve(wanted: Request) -> Answer fails Problem {
 fn search(possible: Request) -> Answer {
   var table = Draft(possible)
   transfer.settle(edit table, 0)
-  Solution(table).answer()
+  divisors.choose(table).answer()
 }

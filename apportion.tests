@@ -9,6 +9,12 @@ test "an election is apportioned" {
   found = solve(election)
   expect found.counts == [[1, 0, 4], [4, 4, 3], [2, 1, 1]]
   expect not found.has_ties()
+  expect "{found.row_divisors} {found.column_divisors}" == "[220, 190, 180] [1.1, 1, 0.84]"
+}
+
+test "a divisor is a fraction only if a tie needs one" {
+  tied = solve(square([[1, 1], [1, 1]], 3))
+  expect "{tied.row_divisors} {tied.column_divisors}" == "[2/3, 2/3] [1, 1]"
 }
 
 test "a tie is marked in each cell that it could change" {
@@ -51,7 +57,14 @@ test "an impossible request is refused with its reason" {
   })
 }
 
-test "every possible request gets a valid answer" (seed: Int) {
+test "every possible request gets a valid answer, in decimals outside its ties" (seed: Int) {
   possible = possible_request(seed, 7, each(1, 4, 1000, Int.max_value()), 5)
-  expect solve(possible).is_valid_for(possible)
+  found = solve(possible)
+  expect found.is_valid_for(possible)
+
+  is_decimal = (found.row_divisors + found.column_divisors).map(by => not "{by}".contains("/"))
+  for row, ties in found.ties { expect is_decimal[row] or ties.any(tie => tie is not none) }
+  for column in 0..possible.column_totals.size {
+    expect is_decimal[found.ties.size + column] or found.ties.any(ties => ties[column] is not none)
+  }
 }

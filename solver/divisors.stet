@@ -1,0 +1,113 @@
+// Many divisors give the same table. This chooses ones that are easy to check by hand, and that
+// leave a quotient on a half only where no divisors could avoid it.
+
+import graph { Components, Graph }
+import /model/fraction { Fraction }
+import ./decimals
+import ./draft { Cell, Draft, Step }
+import ./exact { Solution }
+import ./logarithm
+import ./scaling
+import ./transfer { step_after }
+
+// More rounds than this hardly shorten the divisors.
+const centering_rounds = 4
+
+// The draft has to meet its totals.
+pub fn choose(take table: Draft) -> Solution {
+  for _ in 0..centering_rounds { scaling.scale_every_line(edit table) }
+  bring_columns_near_one(edit table)
+
+  // A ring of cells that are all at half-way points is a tie, since a unit could move around it.
+  // The lines that such rings join form a group, whose divisors can only move together. The groups
+  // are in an order in which each is free to move, once those before it have.
+  var solution = Solution(table)
+  groups = joined_by(solution.table, (cell, step) => solution.position(cell, step) is :at)
+    .strongly_connected_components()
+  for group in 0..groups.count { shorten(edit solution, groups, group) }
+  solution
+}
+
+// Returns a graph of the lines, with an edge for each step of a chain that passes the test.
+fn joined_by(table: Draft, is_joined: fn(Cell, Step) -> Bool) -> Graph {
+  Graph.filled_by(table.lines.size, (edit edges, line) => {
+    step = step_after(table, line, :rows)
+    for index in table.lines[line].cells {
+      cell = table.cells[index]
+      if is_joined(cell, step) { edges.add(cell.across(line)) }
+    }
+  })
+}
+
+// Makes the median column divisor 1, in each part of the table that shares no cell with the rest.
+// A row's divisor then reads as about the weight that earns one unit.
+fn bring_columns_near_one(edit table: Draft) {
+  for part in joined_by(table, (_, _) => true).connected_components().to_lists() {
+    columns = part.filter(line => table.side_of(line) is :columns)
+    logs = columns.map(line => table.lines[line].log_divisor).sorted()
+    median = logs.get(logs.size / 2) else continue
+    for line in part {
+      table.lines[line].log_divisor += median * step_after(table, line, :rows).change
+    }
+  }
+}
+
+// Moves a group's divisors off the ends of their range, to where one of them is a short decimal.
+fn shorten(edit solution: Solution, groups: Components, group: Int) {
+  members = groups.members(group).map(line => Int(line))
+  leader = members.max() else panic("a group has a line")
+  side = solution.table.side_of(leader)
+  current = solution.divisors[leader]
+
+  // Cells inside the group keep their quotients, as one side is multiplied and the other divided.
+  var to_lower = List<Limit>(), to_raise = List<Limit>()
+  for line in members {
+    step = step_after(solution.table, line, side)
+    for cell in solution.table.lines[line].cells {
+      if groups.labels[solution.table.cells[cell].across(line)] == group { continue }
+      add_limit(edit to_lower, solution.table, cell, step)
+      add_limit(edit to_raise, solution.table, cell, step.reversed())
+    }
+  }
+
+  low = current.over(least_room(solution, to_lower))
+  high = current.times(least_room(solution, to_raise))
+  chosen = decimals.short_between(low, high, current)
+  factor = chosen.over(current)
+  for line in members {
+    divisor = solution.divisors[line]
+    solution.set_divisor(
+      line,
+      if line == leader {
+        chosen
+      } else if solution.table.side_of(line) == side {
+        divisor.times(factor).reduced()
+      } else {
+        divisor.over(factor).reduced()
+      },
+    )
+  }
+}
+
+// A half-way point that a moving divisor mustn't reach.
+type Limit { cell: Int, step: Step, log_room: i128 }
+
+fn add_limit(edit limits: List<Limit>, table: Draft, cell: Int, step: Step) {
+  log_room = table.room(table.cells[cell], step) else return
+  limits.push(Limit { cell, step, log_room })
+}
+
+// Returns the factor that reaches the nearest limit. There's no need to look past a factor of 3,
+// since that much room on either side always has a one-digit number in it.
+fn least_room(solution: Solution, limits: [Limit]) -> Fraction {
+  var least = Fraction(3)
+  nearest = limits.min_by(limit => limit.log_room) else return least
+  for limit in limits {
+    if limit.log_room > nearest.log_room + logarithm.tolerance { continue }
+
+    room = solution.room(solution.table.cells[limit.cell], limit.step)
+    if room.compare(least) < 0 { least = room }
+  }
+
+  least
+}
