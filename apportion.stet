@@ -51,6 +51,6 @@ pub fn solve(wanted: Request) -> Answer fails Problem {
 
 fn search(possible: Request) -> Answer {
   var table = Draft(possible)
-  transfer.settle(edit table, 0)
+  transfer.settle(edit table)
   divisors.choose(table).answer()
 }

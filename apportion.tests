@@ -68,3 +68,38 @@ test "every possible request gets a valid answer, in decimals outside its ties" 
     expect is_decimal[found.ties.size + column] or found.ties.any(ties => ties[column] is not none)
   }
 }
+
+test "a total can be as large as an Int" {
+  most = Int.max_value()
+  expect solve(square([[1]], most)).counts == [[most]]
+  expect solve(square([[most, 1], [1, most]], most)).counts == [[most - 1, 1], [1, most - 1]]
+  expect solve(square([[1, 1], [1, 1]], most)).has_ties()
+}
+
+test "a heavy cell that the totals leave empty gets nothing" {
+  // Scaling alone would take about as many rounds as there are units.
+  most = Int.max_value()
+  expect solve(square([[1, most], [0, 1]], most)).counts == [[most, 0], [0, most]]
+}
+
+test "large totals get a valid answer" (seed: Int) {
+  possible = possible_request(seed, 4, each(2, Int.max_value()), each(1000, Int.max_value() / 4))
+  expect solve(possible).is_valid_for(possible)
+}
+
+test "divisors can be too far apart for floats" {
+  // Each row has a light cell and a heavy one, and has to give each of them one unit.
+  size = 30
+  weights = List.filled_by(size, row => List.filled_by(size + 1, column => if column == row {
+    1
+  } else if column == row + 1 {
+    Int.max_value()
+  } else {
+    0
+  }))
+
+  column_totals = List.filled_by(size + 1, column => if column % size == 0 { 1 } else { 2 })
+  found = solve(Request { weights, row_totals: List.filled(size, 2), column_totals })
+  expect found.counts == weights.map(row => row.map(weight => weight.sign()))
+  expect found.column_divisors[size].over(found.column_divisors[0]).to_float() is none
+}

@@ -3,9 +3,15 @@
 //
 // Rows and columns are both called lines, and are numbered together, with the rows first. Cells of
 // zero weight are left out, so nothing can ever be given to one.
+//
+// Large totals can't be dealt out one at a time. So a draft starts with a unit that stands for
+// 2^coarseness real ones, and rounds the totals down to match. It's then refined, a bit at a time.
 
-import /model/request { Request, Side }
+import /model/request { Request, Side, wide_sum }
 import ./logarithm
+
+// Dealing out this many units costs about as much as refining once.
+const most_units_per_cell = 4
 
 pub table Step | change: Int {
   up           | 1
@@ -41,15 +47,24 @@ pub fn Cell.ends(self, step: Step) -> (Int, Int) {
 // Returns the logarithm of the product of divisors that makes the quotient `halves / 2`.
 fn Cell.product_at(self, halves: i128) -> i128 { @log_twice_weight - logarithm.of_int(halves) }
 
-// `shortfall` is the line's total less what its cells have, so it's negative if they have too much.
-pub data Line { cells: List<Int> = [], shortfall: i128, log_divisor: i128 = 0 }
+fn Cell.double(edit self) {
+  if @count == 0 { return }
 
-pub data Draft { row_count: Size, lines: List<Line>, cells: List<Cell> }
+  @count *= 2
+  (@lowest, @highest) = (@product_at(2 * @count + 1), @product_at(2 * @count - 1))
+}
 
-// Returns a draft whose counts are all 0.
+// `total` is in real units. `shortfall` is how many of the draft's units the line still lacks, and
+// is negative if it has too many.
+pub data Line { cells: List<Int> = [], total: Int, shortfall: i128, log_divisor: i128 = 0 }
+
+pub data Draft { row_count: Size, coarseness: Int, lines: List<Line>, cells: List<Cell> }
+
+// Returns a draft whose counts are all 0, and whose totals are quick to deal out.
 pub fn Draft.new(request: Request) -> Draft {
   row_count = request.row_totals.size
-  var lines = (request.row_totals + request.column_totals).map(total => Line { shortfall: total })
+  var lines =
+    (request.row_totals + request.column_totals).map(total => Line { total, shortfall: total })
   var cells = List<Cell>()
   for row, weights in request.weights {
     for index, weight in weights {
@@ -73,7 +88,32 @@ pub fn Draft.new(request: Request) -> Draft {
     }
   }
 
-  Draft { row_count, lines, cells }
+  var coarseness = 0, units = wide_sum(request.row_totals)
+  while units > most_units_per_cell * cells.size {
+    coarseness += 1
+    units >>= 1
+  }
+
+  for edit line in lines { line.shortfall >>= coarseness }
+  Draft { row_count, coarseness, lines, cells }
+}
+
+// Halves the unit, which doubles every quotient.
+pub fn Draft.refine(edit self) {
+  require @coarseness > 0
+
+  @coarseness -= 1
+  for index, edit line in @lines {
+    line.shortfall = 2 * line.shortfall + ((line.total >> @coarseness) & 1)
+    if index < @row_count { line.log_divisor -= logarithm.one }
+  }
+
+  for index in 0..@cells.size {
+    @cells[index].double()
+    for step in Step.all {
+      while @room(@cells[index], step) is some(room) and room < 0 { @step(index, step) }
+    }
+  }
 }
 
 pub fn Draft.side_of(self, line: Int) -> Side {

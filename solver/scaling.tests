@@ -27,7 +27,7 @@ test "each round meets the columns, keeps cells rounded and does no harm" (seed:
 test "scaling stops when it stalls" {
   // The light cell has to get a unit, and it's a long way from one.
   weights: List<List<Int>> = [[1_000_000_000, 1], [0, 1]]
-  var table = Draft(Request { weights, row_totals: [10, 10], column_totals: [9, 11] })
+  var table = Draft(Request { weights, row_totals: [5, 5], column_totals: [4, 6] })
   scale(edit table, 0)
   expect table.imbalance() == 2 and is_consistent(table)
 }

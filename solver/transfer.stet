@@ -9,8 +9,18 @@ import ./draft { Draft, Step }
 import ./flow { Route }
 import ./scaling
 
-// Brings the imbalance down to `allowed`, which has to be possible.
-pub fn settle(edit table: Draft, allowed: i128) {
+// Refines a draft to real units, and makes it meet its totals, which has to be possible.
+pub fn settle(edit table: Draft) {
+  while table.coarseness > 0 {
+    // Rounding the totals down takes less than a unit from each, so this much can be reached.
+    balance(edit table, allowed: table.lines.size)
+    table.refine()
+  }
+
+  balance(edit table, allowed: 0)
+}
+
+fn balance(edit table: Draft, allowed: i128) {
   loop {
     // A transfer can take scaling past the point where it stalled, so it gets another turn.
     scaling.scale(edit table, allowed)

@@ -4,7 +4,7 @@ import ./samples { counts_of, is_consistent, possible_request }
 test "a chain fills a cell that scaling stalls before" {
   weights: List<List<Int>> = [[1_000_000_000, 1], [0, 1]]
   var table = Draft(Request { weights, row_totals: [10, 10], column_totals: [9, 11] })
-  settle(edit table, 0)
+  settle(edit table)
   expect counts_of(table) == [9, 1, 10]
 }
 
@@ -23,6 +23,12 @@ test "opening chains changes no count, and lets a unit move" (seed: Int, side: S
 
 test "every possible request is settled" (seed: Int) {
   var table = Draft(possible_request(seed, 6, each(1, 3, Int.max_value()), 6))
-  settle(edit table, 0)
+  settle(edit table)
   expect table.imbalance() == 0 and is_consistent(table)
+}
+
+test "large totals are settled too" (seed: Int) {
+  var table = Draft(possible_request(seed, 4, each(3, Int.max_value()), Int.max_value() / 4))
+  settle(edit table)
+  expect table.coarseness == 0 and table.imbalance() == 0 and is_consistent(table)
 }
