@@ -10,6 +10,7 @@ test "a chain fills a cell that scaling stalls before" {
 
 test "opening chains changes no count, and lets a unit move" (seed: Int, side: Side) {
   var table = Draft(possible_request(seed, 5, 1000, 6))
+  while table.coarseness > 0 { table.refine() }  // Rounded totals may leave no chain.
   scaling.scale_every_line(edit table)
   (counts, before) = (counts_of(table), table.imbalance())
 
