@@ -1,3 +1,4 @@
+import random
 import ./solver/samples { election, possible_request }
 
 fn square(weights: List<List<Int>>, total: Int) -> Request {
@@ -102,4 +103,22 @@ test "divisors can be too far apart for floats" {
   found = solve(Request { weights, row_totals: List.filled(size, 2), column_totals })
   expect found.counts == weights.map(row => row.map(weight => weight.sign()))
   expect found.column_divisors[size].over(found.column_divisors[0]).to_float() is none
+}
+
+test "divisors stay short when transfers run the length of the table" (seed: u8) {
+  var rng = random.new(seed)
+  size = 40
+  weights = List.filled_by(
+    size,
+    row => List.filled_by(size, column => if (row - column).abs() <= 1 {
+      rng.between(1, 1000)
+    } else {
+      0
+    }),
+  )
+  found = solve(square(weights, 10))
+  if found.has_ties() { return }
+  for divisor in found.row_divisors + found.column_divisors {
+    expect "{divisor}".replace(".", "").trim_chars("0").size <= 8
+  }
 }

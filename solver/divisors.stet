@@ -15,6 +15,7 @@ const centering_rounds = 4
 
 // The draft has to meet its totals.
 pub fn choose(take table: Draft) -> Solution {
+  loosen_chains(edit table)
   for _ in 0..centering_rounds { scaling.scale_every_line(edit table) }
   bring_columns_near_one(edit table)
 
@@ -38,6 +39,40 @@ fn joined_by(table: Draft, is_joined: fn(Cell, Step) -> Bool) -> Graph {
     }
   })
 }
+
+// Transfers leave long chains of cells at half-way points, which centering would only free from the
+// ends, with less room at each link. This frees every such cell that isn't on a ring, all at once.
+fn loosen_chains(edit table: Draft) {
+  tight = joined_by(table, (cell, step) => is_tight(table.room(cell, step)))
+  rings = tight.strongly_connected_components()
+
+  // A ring, or a line that's on none, is higher than any that it leads to.
+  var heights = List.filled(rings.count, 0)
+  for line in rings.order {
+    ring = rings.labels[line]
+    for next in tight.successors(line) {
+      below = rings.labels[next]
+      if below != ring { heights[ring] = max(heights[ring], heights[below] + 1) }
+    }
+  }
+
+  // The room comes out of the other cells, and each of them keeps some.
+  var spare = logarithm.one
+  for cell in table.cells {
+    for step in Step.all {
+      if table.room(cell, step) is some(room) and not is_tight(room) { spare = min(spare, room) }
+    }
+  }
+
+  share = spare / ((heights.max() else return) + 1)
+  for line, ring in rings.labels {
+    table.lines[line].log_divisor += share * heights[ring] * step_after(table, line, :rows).change
+  }
+}
+
+// This allows for the rounding errors along a chain of any likely length. A wrong call here can
+// only make divisors longer.
+fn is_tight(room: i128?) -> Bool { room is some(log) and log <= 64 * logarithm.tolerance }
 
 // Makes the median column divisor 1, in each part of the table that shares no cell with the rest.
 // A row's divisor then reads as about the weight that earns one unit.
