@@ -2,7 +2,7 @@
 // chain of cells into sums that never round or overflow. Floats wouldn't do, since they can't tell
 // one half-way point from the next once a count passes 2^50 or so.
 //
-// Both directions write a number as a product of factors 1 + 2^-k, each a shift and an add.
+// Both directions write a number as a product of factors near 1, whose logarithms are in a table.
 
 import big { Integer, Nat }
 import /model/fraction { Fraction }
@@ -20,26 +20,40 @@ pub const tolerance: i128 = 1 << 8
 const wide_point = 120
 const wide_one: i128 = 1 << wide_point
 
-// `factor_logs[k]` is the logarithm of 1 + 2^-k.
-const factor_logs: List<i128> = List.filled_by(104, k => factor_log(k))
+const log_of_e =
+  wide_one.mul_div(wide_one, natural_log(2, 1, wide_one), :half_even) else panic("it's less than 2")
 
-const natural_log_of_two = natural_series(1, 1)
+// `bit_logs[k]` is the logarithm of 1 + 2^-k.
+const bit_logs: List<i128> = List.filled_by(104, k => factor_log(1, k))
 
-// After this many factors, what's left is so close to 1 that its logarithm is a straight line.
-const factor_count = 52
+// `digit_logs[place][digit]` is the logarithm of 1 + digit / 256^(place + 1). One factor can leave
+// a little more than its place's worth undone, so the next digit can be a little over 512.
+const digit_logs: List<List<i128>> =
+  List.filled_by(7, place => List.filled_by(520, digit => factor_log(digit, 8 * (place + 1))))
+
+// After those factors, what's left is so close to 1 that its logarithm is a straight line.
 const slope_point = 56
-const slope = wide_ratio(wide_one, natural_log_of_two) >> (wide_point - slope_point)
+const slope = log_of_e >> (wide_point - slope_point)
 
 pub fn of_int(number: i128) -> i128 {
   require 0 < number < wide_one
 
+  // `rest` starts between a half and 1, and each factor takes it 8 bits closer to 1.
   size = bit_length(number)
   var rest = number << (wide_point - size), added: i128 = 0
-  for k in 1..=factor_count {
-    // This is all ones if the factor keeps `rest` below 1. A branch would often be mispredicted.
-    fits = (rest + (rest >> k) - wide_one) >> 127
-    rest += (rest >> k) & fits
-    added += factor_logs[k] & fits
+  for place, logs in digit_logs {
+    shift = 8 * (place + 1)
+    gap = wide_one - rest
+
+    // The digit is the gap divided by `rest`, which after the first factor is as good as 1.
+    digit = if place == 0 {
+      Int(gap >> (wide_point - 32 - shift)) / (Int(rest >> (wide_point - 32)) + 1)
+    } else {
+      Int(gap >> (wide_point - shift))
+    }
+
+    rest += (rest >> shift) * digit
+    added += logs[digit]
   }
 
   added += ((wide_one - rest) * slope) >> slope_point
@@ -52,9 +66,9 @@ pub fn of_fraction(value: Fraction) -> i128 { of_nat(value.numerator) - of_nat(v
 // Returns a fraction whose logarithm is about `log`.
 pub fn to_fraction(log: i128) -> Fraction {
   var rest = (log & (one - 1)) << (wide_point - point), product = wide_one
-  for k in 1..factor_logs.size {
-    if rest >= factor_logs[k] {
-      rest -= factor_logs[k]
+  for k in 1..bit_logs.size {
+    if rest >= bit_logs[k] {
+      rest -= bit_logs[k]
       product += product >> k
     }
   }
@@ -77,22 +91,22 @@ fn bit_length(number: i128) -> Int {
   if high > 0 { 128 - high.leading_zeros() } else { 64 - u64(number).leading_zeros() }
 }
 
-fn factor_log(k: Int) -> i128 {
-  if k == 0 { wide_one } else { wide_ratio(natural_series(k, -1), natural_log_of_two) }
+// Returns the logarithm of 1 + digit / 2^shift.
+fn factor_log(digit: Int, shift: Int) -> i128 {
+  base = i128(1) << shift
+  natural_log(base + digit, base, log_of_e)
 }
 
-// Sums x + sign * x^2/2 + x^3/3 + ..., for x = 2^-k. That's ln(1 + x) if the sign is -1, and
-// -ln(1 - x) if it's 1.
-fn natural_series(k: Int, sign: Int) -> i128 {
-  var sum: i128 = 0
-  for power in 1..=wide_point / k {
-    term = (wide_one >> (k * power)) / power
-    sum += if power % 2 == 0 { sign * term } else { term }
+// Returns `scale` times ln(a / b), which is 2 * (z + z^3/3 + z^5/5 + ...) for z = (a - b) / (a +
+// b).
+fn natural_log(a: i128, b: i128, scale: i128) -> i128 {
+  (difference, sum) = (a - b, a + b)
+  var log: i128 = 0, power = scale / sum * difference, exponent = 1
+  while power > 0 {
+    log += 2 * power / exponent
+    power = power / sum * difference / sum * difference
+    exponent += 2
   }
 
-  sum
-}
-
-fn wide_ratio(dividend: i128, divisor: i128) -> i128 {
-  dividend.mul_div(wide_one, divisor, :half_even) else panic("the ratio is less than 2")
+  log
 }

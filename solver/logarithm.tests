@@ -30,3 +30,15 @@ test "to_fraction undoes of_fraction" (whole: i16, high: u32, low: u64) {
   log = i128(whole) * one + (i128(high) << 64) + low
   expect (of_fraction(to_fraction(log)) - log).abs() <= 1
 }
+
+test "the digits stay inside their table at the edges of the first two" {
+  // A number that's just short of needing a smaller digit leaves the most for the next one.
+  for first in 0..=256 {
+    for second in [0, 1, 128, 254, 255, 256] {
+      edge = (i128(1) << 119) / ((256 + first) * (65536 + second))
+      for number in [edge - 1, edge + 1, edge + (1 << 64)] {
+        expect (of_int(3 * number) - of_int(number) - of_int(3)).abs() <= 1
+      }
+    }
+  }
+}
