@@ -4,12 +4,13 @@
 import ./draft { Draft, Step }
 import ./logarithm
 
-// Scales rows and columns until the imbalance is at most `allowed`, or a round doesn't lower it.
+// Scales rows and columns until the imbalance is at most `allowed`, or a round lowers it by no
+// more than a sixteenth. Transfers are quicker from there, most of all if many cells tie.
 pub fn scale(edit table: Draft, allowed: i128) {
   var imbalance = table.imbalance()
   while imbalance > allowed {
     scale_every_line(edit table)
-    if table.imbalance() >= imbalance { return }
+    if table.imbalance() >= imbalance - imbalance / 16 { return }
     imbalance = table.imbalance()
   }
 }
