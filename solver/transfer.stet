@@ -48,53 +48,76 @@ fn supply(table: Draft, line: Int, side: Side) -> i128 {
   table.lines[line].shortfall * step_after(table, line, side).change
 }
 
-// Moves the divisors just far enough that each line where a chain should end has one that's open.
-// No count changes, and no quotient passes a half-way point.
+// Moves the divisors just far enough to open chains to the lines where they should end.
+//
+// This is Dijkstra's search from the lines where they should start, and a cell's length is its
+// room. A line that needs several chains holds the search up until that many have arrived, or it
+// would take a whole search for each unit. Each arrival takes its last step at once, since the
+// divisors will go past it, and that leaves the line before it as the chain's end.
 fn open_chains(edit table: Draft, side: Side) {
-  reached = nearest_first(table, side)
-  farthest = reached.last() else return
-  for visit in reached {
-    lead = farthest.distance - visit.distance
-    table.lines[visit.line].log_divisor -= lead * step_after(table, visit.line, side).change
+  var search = Search.new(table, side), farthest: i128 = 0
+  var ends_left = search.lines.count(line => line.wanted > 0)
+  while ends_left > 0 and search.queue.pop(is_nearer) is some(arrival) {
+    edit line = search.lines[arrival.line]
+    if line.distance is not none { continue }
+
+    farthest = arrival.distance
+    if line.wanted > 0 {
+      cell = arrival.cell else panic("a chain doesn't start where it ends")
+      table.step(cell, step_after(table, arrival.line, side).reversed())
+      line.wanted -= 1
+      if line.wanted > 0 {
+        search.follow(table, table.cells[cell].across(arrival.line), cell)
+        continue
+      }
+
+      ends_left -= 1
+    }
+
+    line.distance = arrival.distance
+    for cell in table.lines[arrival.line].cells { search.follow(table, arrival.line, cell) }
+  }
+
+  for index, line in search.lines {
+    lead = farthest - (line.distance else continue)
+    table.lines[index].log_divisor -= lead * step_after(table, index, side).change
   }
 }
 
-type Visit { distance: i128, line: Int }
+type Arrival { distance: i128, line: Int, cell: Int? }
 
-fn is_nearer(a: Visit, b: Visit) -> Bool { a.distance < b.distance }
+fn is_nearer(a: Arrival, b: Arrival) -> Bool { a.distance < b.distance }
 
-// Dijkstra's search from the lines where chains should start, in which a cell's length is its room.
-// It stops once it has reached every line where one should end.
-fn nearest_first(table: Draft, side: Side) -> List<Visit> {
-  var distances = List.filled(table.lines.size, i128.max_value())
-  var queue = Heap<Visit>(), reached = List<Visit>(), ends_left = 0
+// `wanted` is how many more chains should end at the line. Its `distance` is set once the search
+// has gone through it, and an arrival at or beyond `bound` would come too late to matter.
+type Progress { wanted: i128, distance: i128? = none, bound: i128 = i128.max_value() }
+
+type Search { side: Side, lines: List<Progress>, queue: Heap<Arrival> }
+
+fn Search.new(table: Draft, side: Side) -> Search {
+  var search = Search { side, lines: [], queue: Heap() }
   for line in 0..table.lines.size {
-    if supply(table, line, side) < 0 { ends_left += 1 }
-    if supply(table, line, side) > 0 {
-      distances[line] = 0
-      queue.push(Visit { distance: 0, line }, is_nearer)
-    }
+    starts = supply(table, line, side)
+    search.lines.push(Progress { wanted: max(-starts, 0) })
+    if starts > 0 { search.add(Arrival { distance: 0, line, cell: none }) }
   }
 
-  while ends_left > 0 and queue.pop(is_nearer) is some(visit) {
-    if visit.distance > distances[visit.line] { continue }
+  search
+}
 
-    reached.push(visit)
-    if supply(table, visit.line, side) < 0 { ends_left -= 1 }
+// Follows a cell out of a line that the search has gone through.
+inline fn Search.follow(edit self, table: Draft, from: Int, cell: Int) {
+  start = @lines[from].distance else panic("the search has gone through this line")
+  room = table.room(table.cells[cell], step_after(table, from, @side)) else return
+  @add(Arrival { distance: start + room, line: table.cells[cell].across(from), cell })
+}
 
-    step = step_after(table, visit.line, side)
-    for index in table.lines[visit.line].cells {
-      cell = table.cells[index]
-      room = table.room(cell, step) else continue
-      next = Visit { distance: visit.distance + room, line: cell.across(visit.line) }
-      if next.distance < distances[next.line] {
-        distances[next.line] = next.distance
-        queue.push(next, is_nearer)
-      }
-    }
-  }
+inline fn Search.add(edit self, arrival: Arrival) {
+  edit line = @lines[arrival.line]
+  if arrival.distance >= line.bound { return }
 
-  reached
+  if line.wanted <= 1 { line.bound = arrival.distance }
+  @queue.push(arrival, is_nearer)
 }
 
 // Moves one unit along each of as many open chains as can be used together.

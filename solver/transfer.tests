@@ -8,14 +8,14 @@ test "a chain fills a cell that scaling stalls before" {
   expect counts_of(table) == [9, 1, 10]
 }
 
-test "opening chains changes no count, and lets a unit move" (seed: Int, side: Side) {
+test "opening chains keeps cells rounded, and lets a unit move" (seed: Int, side: Side) {
   var table = Draft(possible_request(seed, 5, 1000, 6))
   while table.coarseness > 0 { table.refine() }  // Rounded totals may leave no chain.
   scaling.scale_every_line(edit table)
-  (counts, before) = (counts_of(table), table.imbalance())
+  before = table.imbalance()
 
   open_chains(edit table, side)
-  expect counts_of(table) == counts and is_consistent(table)
+  expect table.imbalance() <= before and is_consistent(table)
 
   transfer(edit table)
   expect is_consistent(table)
@@ -32,4 +32,20 @@ test "large totals are settled too" (seed: Int) {
   var table = Draft(possible_request(seed, 4, each(3, Int.max_value()), Int.max_value() / 4))
   settle(edit table)
   expect table.coarseness == 0 and table.imbalance() == 0 and is_consistent(table)
+}
+
+test "one search opens many chains between the same two lines" {
+  // The first row fills the first column, so the other rows have to give up their units in it.
+  var weights: List<List<Int>> = [[1, 0]]
+  for row in 1..50 { weights.push([1000 + row, 1]) }
+  row_totals = List.filled(50, 1)
+  var table = Draft(Request { weights, row_totals, column_totals: [1, 49] })
+  for index, cell in copy table.cells {
+    if cell.column == table.row_count { table.step(index, :up) }
+  }
+
+  expect is_consistent(table)
+  open_chains(edit table, :rows)
+  transfer(edit table)
+  expect table.imbalance() == 0 and is_consistent(table)
 }
