@@ -1,0 +1,143 @@
+// Proofs that the package's rules prevent the harm that its users fear. This file has no
+// `pub module` line, so they can't import it.
+
+import ./apportion { Answer, Bottleneck, Request }
+import ./model/answer { column_sum, meets_totals }
+import ./model/bottleneck { total_of }
+
+// Whether a table could be used at all, however unfair it is.
+spec fn is_allowed(request: Request, counts: [List<Int>]) -> Bool {
+  meets_totals(request, counts)
+    and request.fits(request.weights)
+    and every row in 0..request.row_totals.size {
+      every column in 0..request.column_totals.size {
+        counts[row][column] >= 0 and (request.weights[row][column] != 0 or counts[row][column] == 0)
+      }
+    }
+}
+
+// No count is negative, and a cell of zero weight gets nothing.
+pub proof fn answers_are_allowed(request: Request, found: Answer) {
+  require request.is_well_formed()
+  require meets_totals(request, found.counts), found.is_explained_by_divisors(request)
+  claim is_allowed(request, found.counts)
+}
+
+// A request that's refused as impossible couldn't have been met by any table.
+pub proof fn bottlenecks_rule_out_every_table(
+  request: Request,
+  reason: Bottleneck,
+  counts: [List<Int>],
+) {
+  require reason.is_real(request)
+  claim not is_allowed(request, counts)
+
+  if not is_allowed(request, counts) { return }
+
+  // Each side's totals add up to the cells in its lines, and the short side's cells are among the
+  // other side's.
+  rows_add_up(request, counts, reason.rows)
+  columns_add_up(request, counts, reason.columns)
+  (rows, columns) = (range_list(0, counts.size), range_list(0, request.column_totals.size))
+  in_rows = rows.sum(row => within_rows(counts, columns, reason.rows, row))
+  in_columns = rows.sum(row => within_columns(counts, columns, reason.columns, row))
+  if reason.short_side is :rows {
+    prove every row in rows {
+      within_rows(counts, columns, reason.rows, row)
+        <= within_columns(counts, columns, reason.columns, row)
+    } by {
+      sum_le(
+        columns,
+        column => kept(reason.rows.has(row), counts, row, column),
+        column => kept(reason.columns.has(column), counts, row, column),
+      )
+    }
+
+    prove in_rows <= in_columns
+  } else {
+    prove every row in rows {
+      within_columns(counts, columns, reason.columns, row)
+        <= within_rows(counts, columns, reason.rows, row)
+    } by {
+      sum_le(
+        columns,
+        column => kept(reason.columns.has(column), counts, row, column),
+        column => kept(reason.rows.has(row), counts, row, column),
+      )
+    }
+
+    prove in_columns <= in_rows
+  }
+}
+
+spec fn kept(is_kept: Bool, counts: [List<Int>], row: Int, column: Int) -> Int {
+  if is_kept and 0 <= row < counts.size { counts[row].get(column) else 0 } else { 0 }
+}
+
+// How much of one row is in the named rows, which is all of it or none.
+spec fn within_rows(counts: [List<Int>], columns: [Int], named: [Int], row: Int) -> Int {
+  columns.sum(column => kept(named.has(row), counts, row, column))
+}
+
+// How much of one row is in the named columns.
+spec fn within_columns(counts: [List<Int>], columns: [Int], named: [Int], row: Int) -> Int {
+  columns.sum(column => kept(named.has(column), counts, row, column))
+}
+
+spec fn down_column(counts: [List<Int>], named: [Int], column: Int) -> Int {
+  range_list(0, counts.size).sum(row => kept(named.has(column), counts, row, column))
+}
+
+proof fn rows_add_up(request: Request, counts: [List<Int>], named: [Int]) {
+  require meets_totals(request, counts)
+
+  spec columns = range_list(0, request.column_totals.size)
+  claim total_of(named, request.row_totals)
+    == range_list(0, counts.size).sum(row => within_rows(counts, columns, named, row))
+
+  prove every row in 0..counts.size {
+    within_rows(counts, columns, named, row)
+      == if named.has(row) { request.row_totals[row] } else { 0 }
+  } by {
+    row_by_index(counts, named.has(row), row, counts[row].size)
+  }
+}
+
+proof fn columns_add_up(request: Request, counts: [List<Int>], named: [Int]) {
+  require meets_totals(request, counts)
+
+  spec columns = range_list(0, request.column_totals.size)
+  claim total_of(named, request.column_totals)
+    == range_list(0, counts.size).sum(row => within_columns(counts, columns, named, row))
+
+  prove every column in 0..columns.size {
+    down_column(counts, named, column)
+      == if named.has(column) { request.column_totals[column] } else { 0 }
+  } by {
+    column_by_index(counts, named.has(column), column, counts.size)
+  }
+
+  sum_by_rows_or_columns(
+    range_list(0, counts.size),
+    columns,
+    (row, column) => kept(named.has(column), counts, row, column),
+    row => within_columns(counts, columns, named, row),
+    column => down_column(counts, named, column),
+  )
+}
+
+proof fn row_by_index(counts: [List<Int>], is_kept: Bool, row: Int, end: Int) {
+  require 0 <= row < counts.size, 0 <= end <= counts[row].size
+  claim range_list(0, end).sum(column => kept(is_kept, counts, row, column))
+    == if is_kept { counts[row][..end].sum() } else { 0 }
+
+  if end > 0 { row_by_index(counts, is_kept, row, end - 1) }
+}
+
+proof fn column_by_index(counts: [List<Int>], is_kept: Bool, column: Int, end: Int) {
+  require 0 <= end <= counts.size
+  claim range_list(0, end).sum(row => kept(is_kept, counts, row, column))
+    == if is_kept { column_sum(counts[..end], column) } else { 0 }
+
+  if end > 0 { column_by_index(counts, is_kept, column, end - 1) }
+}
