@@ -14,3 +14,8 @@
 6. Every request that some table could meet gets an answer, however large or lopsided its numbers.
 
 ## Other rules
+- Row totals and column totals that add up to different sums make a request malformed, and not impossible.
+- An impossible request names either the rows that are short or the columns that are, whichever takes fewer lines to explain. Separate shortages on that side are reported together.
+- A total may be 0, and a table may have no rows or no columns. Such a line still gets a positive divisor.
+- Divisors are scaled so that the middle column's is near 1, and a row's then reads as about the weight that earns one unit. They're short, but not always the shortest possible.
+- A cell with a positive weight can get nothing. There's no minimum for a cell.
