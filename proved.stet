@@ -66,6 +66,7 @@ pub proof fn bottlenecks_rule_out_every_table(
       )
     }
 
+    // This contradicts the bottleneck, as in the other branch.
     prove in_columns <= in_rows
   }
 }
@@ -98,8 +99,6 @@ proof fn rows_add_up(request: Request, counts: [List<Int>], named: [Int]) {
   prove every row in 0..counts.size {
     within_rows(counts, columns, named, row)
       == if named.has(row) { request.row_totals[row] } else { 0 }
-  } by {
-    row_by_index(counts, named.has(row), row, counts[row].size)
   }
 }
 
@@ -113,8 +112,6 @@ proof fn columns_add_up(request: Request, counts: [List<Int>], named: [Int]) {
   prove every column in 0..columns.size {
     down_column(counts, named, column)
       == if named.has(column) { request.column_totals[column] } else { 0 }
-  } by {
-    column_by_index(counts, named.has(column), column, counts.size)
   }
 
   sum_by_rows_or_columns(
@@ -124,20 +121,4 @@ proof fn columns_add_up(request: Request, counts: [List<Int>], named: [Int]) {
     row => within_columns(counts, columns, named, row),
     column => down_column(counts, named, column),
   )
-}
-
-proof fn row_by_index(counts: [List<Int>], is_kept: Bool, row: Int, end: Int) {
-  require 0 <= row < counts.size, 0 <= end <= counts[row].size
-  claim range_list(0, end).sum(column => kept(is_kept, counts, row, column))
-    == if is_kept { counts[row][..end].sum() } else { 0 }
-
-  if end > 0 { row_by_index(counts, is_kept, row, end - 1) }
-}
-
-proof fn column_by_index(counts: [List<Int>], is_kept: Bool, column: Int, end: Int) {
-  require 0 <= end <= counts.size
-  claim range_list(0, end).sum(row => kept(is_kept, counts, row, column))
-    == if is_kept { column_sum(counts[..end], column) } else { 0 }
-
-  if end > 0 { column_by_index(counts, is_kept, column, end - 1) }
 }
