@@ -1,7 +1,7 @@
 // Picks a number that's easy to write down and divide by.
 
 import big { Nat }
-import /model/fraction { Fraction, quotient }
+import ../model/fraction { Fraction, quotient }
 import ./logarithm
 
 // Returns a decimal that's strictly between `low` and `high`, with as few significant digits as it

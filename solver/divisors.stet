@@ -2,7 +2,7 @@
 // leave a quotient on a half only where no divisors could avoid it.
 
 import graph { Components, Graph }
-import /model/fraction { Fraction }
+import ../model/fraction { Fraction }
 import ./decimals
 import ./draft { Cell, Draft, Step }
 import ./exact { Solution }

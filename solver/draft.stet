@@ -7,7 +7,7 @@
 // Large totals can't be dealt out one at a time. So a draft starts with a unit that stands for
 // 2^coarseness real ones, and rounds the totals down to match. It's then refined, a bit at a time.
 
-import /model/request { Request, Side, wide_sum }
+import ../model/request { Request, Side, wide_sum }
 import ./logarithm
 
 // Dealing out this many units costs about as much as refining once.

@@ -1,8 +1,8 @@
 // Takes a settled draft from logarithms to exact fractions. Logarithms are right about any quotient
 // that's clearly on one side of a half-way point, so fractions are only compared for the rest.
 
-import /model/answer { Answer, Tie }
-import /model/fraction { Fraction }
+import ../model/answer { Answer, Tie }
+import ../model/fraction { Fraction }
 import ./draft { Cell, Draft, Step }
 import ./logarithm
 import ./transfer { step_after }

@@ -1,7 +1,7 @@
 // Decides whether any table at all meets a request's totals without using a cell of zero weight.
 
-import /model/bottleneck { Bottleneck }
-import /model/request { Request, Side }
+import ../model/bottleneck { Bottleneck }
+import ../model/request { Request, Side }
 import ./flow { Route }
 
 // Returns what makes a request impossible, or none if it's possible.

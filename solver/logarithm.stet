@@ -5,7 +5,7 @@
 // Both directions write a number as a product of factors near 1, whose logarithms are in a table.
 
 import big { Integer, Nat }
-import /model/fraction { Fraction }
+import ../model/fraction { Fraction }
 
 const point = 96
 

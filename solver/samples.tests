@@ -1,7 +1,7 @@
 // Requests for the solver's tests, and what has to be true of any draft.
 
 import random
-import /model/request { Request }
+import ../model/request { Request }
 import ./draft { Draft, Step }
 
 // Three parties in three districts.

@@ -1,4 +1,4 @@
-import /model/request { Request }
+import ../model/request { Request }
 import ./samples { counts_of, election, is_consistent, possible_request }
 
 test "one row is shared out by the Sainte-Laguë method" {

@@ -4,7 +4,7 @@
 // see their sums change. A unit can be moved along it once each of those cells is at a half-way
 // point, where it may be rounded either way.
 
-import /model/request { Side }
+import ../model/request { Side }
 import ./draft { Draft, Step }
 import ./flow { Route }
 import ./scaling

@@ -1,4 +1,4 @@
-import /model/request { Request }
+import ../model/request { Request }
 import ./samples { counts_of, is_consistent, possible_request }
 
 test "a chain fills a cell that scaling stalls before" {
