@@ -28,6 +28,12 @@ test "a tie is marked in each cell that it could change" {
   }
 }
 
+test "a tie is reported when the first row and column have no part in it" {
+  found = solve(square([[9, 0, 0], [0, 1, 1], [0, 1, 1]], 1))
+  expect found.ties[0] == [none, none, none]
+  expect found.has_ties()
+}
+
 test "a race that's closer than the logarithms can see goes to the winner" {
   // n * (n + 2) is one less than (n + 1) * (n + 1).
   n = Int.max_value() - each(2..12)

@@ -17,7 +17,15 @@ pub data Answer {
   column_divisors: List<Fraction>,
 }
 
-pub fn Answer.has_ties(self) -> Bool { @ties.any(row => row.any(tie => tie is not none)) }
+// Whether any cell is marked, which for an answer from `solve` means that another table is as
+// valid.
+pub fn Answer.has_ties(self) -> Bool {
+  claim result == any row in 0..@ties.size {
+    any column in 0..@ties[row].size { @ties[row][column] is not none }
+  }
+
+  @ties.any(row => row.any(tie => tie is not none))
+}
 
 pub spec fn meets_totals(request: Request, counts: [List<Int>]) -> Bool {
   request.fits(counts)

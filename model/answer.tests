@@ -15,6 +15,14 @@ test "a right answer passes" {
   expect right_answer().has_ties()
 }
 
+test "one mark, wherever it is, means that there are ties" {
+  var found = Answer { ..right_answer(), ties: [[none, none], [none, none]] }
+  expect not found.has_ties()
+
+  found.ties[each(0..2)][each(0..2)] = each(Tie.all)
+  expect found.has_ties()
+}
+
 test "a missed total is caught" {
   expect not right_answer().is_valid_for(Request { ..square, row_totals: [3, 3] })
   expect not right_answer().is_valid_for(Request { ..square, column_totals: [3, 3] })

@@ -73,6 +73,7 @@ fn expect_agreement(request: Request) {
 
   found = apportion.solve(request)
   expect best.has(found.counts)
+  expect found.has_ties() == (best.size > 1)
   for row, counts in found.counts {
     for column, count in counts {
       expect (found.ties[row][column] == :rounded_up) == best.any(it => it[row][column] < count)
