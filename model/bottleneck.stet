@@ -39,7 +39,9 @@ pub spec fn Bottleneck.is_real(self, request: Request) -> Bool {
     (for_columns, for_rows)
   }
 
-  @needed == needed
+  are_ascending_lines(@rows, request.row_totals.size)
+    and are_ascending_lines(@columns, request.column_totals.size)
+    and @needed == needed
     and @available == available
     and needed > available
     and request.fits(request.weights)
@@ -51,6 +53,12 @@ pub spec fn Bottleneck.is_real(self, request: Request) -> Bool {
         }
       }
     }
+}
+
+// Whether the lines are all in the table, in ascending order, with none named twice.
+spec fn are_ascending_lines(lines: [Int], line_count: Int) -> Bool {
+  every line in lines { 0 <= line < line_count }
+    and every at in 1..lines.size { lines[at - 1] < lines[at] }
 }
 
 pub spec fn total_of(lines: [Int], totals: [Int]) -> Int {
@@ -109,12 +117,14 @@ fn leads_out(short_side: Side, has_row: Bool, has_column: Bool) -> Bool {
 fn marked(is_marked: [Bool], totals: [Int]) -> (List<Int>, i128) {
   require is_marked.size == totals.size
   claim every line in 0..totals.size { result.0.has(line) == is_marked[line] }
+  claim are_ascending_lines(result.0, totals.size)
   claim result.1 == total_of(result.0, totals)
 
   spec shares = range_list(0, totals.size).map(line => share(is_marked, totals, line))
   var lines = List<Int>(), sum: i128 = 0
   for line, total in totals {
     invariant every other: Int { lines.has(other) == (0 <= other < line and is_marked[other]) }
+    invariant are_ascending_lines(lines, line)
     invariant sum == shares[..line].sum()
 
     if is_marked[line] {

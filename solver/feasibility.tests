@@ -22,6 +22,18 @@ test "rows that each have enough can be short together" {
     == "rows 0, 2 must get 4, but only column 0 can give any, and only 3"
 }
 
+test "separate shortages are reported together, in ascending order" {
+  // The first and last rows each have one column, which is too small. The rest have plenty.
+  weights: List<List<Int>> = [[0, 0, 0, 0, 1], [1, 1, 1, 1, 1], [1, 1, 1, 1, 1], [1, 0, 0, 0, 0]]
+  (row_totals, column_totals): (List<Int>, List<Int>) = ([3, 1, 1, 4], [2, 2, 2, 1, 2])
+  expect reason(weights, row_totals, column_totals)
+    == "rows 0, 3 must get 7, but only columns 0, 4 can give any, and only 4"
+
+  turned = List.filled_by(5, column => weights.map(row => row[column]))
+  expect reason(turned, column_totals, row_totals)
+    == "columns 0, 3 must get 7, but only rows 0, 4 can give any, and only 4"
+}
+
 test "a shortfall of one is found among the largest totals" {
   most = Int.max_value()
   expect reason([[1, 0], [1, 1]], [most, most - 1], [most - 1, most])
