@@ -1,8 +1,10 @@
 // Proofs that the package's rules prevent the harm that its users fear. This file has no
 // `pub module` line, so they can't import it.
 
-import ./apportion { Answer, Bottleneck, Request }
-import ./model/answer { column_sum, meets_totals }
+part proofs/uniqueness
+
+import ./apportion { Answer, Bottleneck, Fraction, Request, Tie }
+import ./model/answer { column_sum, is_rounded, meets_totals }
 import ./model/bottleneck { total_of }
 
 // Whether a table could be used at all, however unfair it is.
@@ -21,6 +23,36 @@ pub proof fn answers_are_allowed(request: Request, found: Answer) {
   require request.is_well_formed()
   require meets_totals(request, found.counts), found.is_explained_by_divisors(request)
   claim is_allowed(request, found.counts)
+}
+
+spec fn is_valid(request: Request, found: Answer) -> Bool {
+  meets_totals(request, found.counts) and found.is_explained_by_divisors(request)
+}
+
+// No tie is hidden. Whatever divisors another valid answer has, it only differs in a marked cell,
+// and then by one unit in the way that the mark says.
+pub proof fn only_marked_cells_differ(
+  request: Request,
+  found: Answer,
+  other: Answer,
+  row: Int,
+  column: Int,
+) {
+  require request.is_well_formed(), is_valid(request, found), is_valid(request, other)
+  require 0 <= row < request.row_totals.size, 0 <= column < request.column_totals.size
+
+  spec change = other.counts[row][column] - found.counts[row][column]
+  spec tie = found.ties[row][column]
+  claim change == 0
+    or (change == 1 and tie == :rounded_down)
+    or (change == -1 and tie == :rounded_up)
+
+  // A cell only changes if its quotient does, or if it's on a half. And no cell whose quotient
+  // changes can change itself, or a total would be missed.
+  (by_row, by_column) = (row_shift(found, other, row), column_shift(found, other, column))
+  cell_follows_shifts(request, found, other, row, column)
+  no_change_across(request, found, other, by_row, row, column)
+  no_change_across(request, found, other, by_column, row, column)
 }
 
 // A request that's refused as impossible couldn't have been met by any table.
