@@ -85,6 +85,7 @@ pub proof fn bottlenecks_rule_out_every_table(
       )
     }
 
+    // So the rows need no more than the columns have, which contradicts the bottleneck.
     prove in_rows <= in_columns
   } else {
     prove every row in rows {

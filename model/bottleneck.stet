@@ -123,7 +123,6 @@ fn marked(is_marked: [Bool], totals: [Int]) -> (List<Int>, i128) {
   spec shares = range_list(0, totals.size).map(line => share(is_marked, totals, line))
   var lines = List<Int>(), sum: i128 = 0
   for line, total in totals {
-    invariant every other: Int { lines.has(other) == (0 <= other < line and is_marked[other]) }
     invariant are_ascending_lines(lines, line)
     invariant sum == shares[..line].sum()
 

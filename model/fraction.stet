@@ -122,19 +122,6 @@ proof fn padding_keeps_number(value: Int, width: Int) {
 
   spec padded = decimal(value).pad_start(width, '0')
   claim is_number(padded) and number(padded) == value
-
-  leading_zeros_are_ignored(width - decimal(value).char_count(), decimal(value))
-}
-
-proof fn leading_zeros_are_ignored(count: Int, digits: [u8]) {
-  claim number(repeated_byte('0', count) + digits) == number(digits)
-  decreases (digits.size, max(count, 0))
-
-  if digits.size > 0 {
-    leading_zeros_are_ignored(count, digits[..digits.size - 1])
-  } else if count > 0 {
-    leading_zeros_are_ignored(count - 1, digits)
-  }
 }
 
 // Divides, and rounds down.

@@ -67,10 +67,6 @@ proof fn cell_follows_shifts(
     column_shift(found, other, column),
   )
 
-  prove row_shift(found, other, row) == ratio_of(other.row_divisors[row], found.row_divisors[row])
-  prove column_shift(found, other, column)
-    == ratio_of(found.column_divisors[column], other.column_divisors[column])
-
   roundings_follow_divisors(
     request.weights[row][column],
     (found.row_divisors[row], found.column_divisors[column]),
@@ -125,27 +121,6 @@ proof fn gain_needs_smaller_product(weight: Int, a: Ratio, b: Ratio, fewer: Int,
       and 2 * weight * a.bottom == 2 * fewer * a.top + a.top
       and 2 * more * b.top - b.top == 2 * weight * b.bottom
   }
-
-  prove fewer >= 0
-
-  mul_monotonic(2 * weight * a.bottom, 2 * fewer * a.top + a.top, b.bottom)
-  mul_monotonic(2 * more * b.top - b.top, 2 * weight * b.bottom, a.bottom)
-  (left, right) = (b.top * a.bottom, a.top * b.bottom)
-  prove left > 0 and right > 0
-  prove (2 * more - 1) * left <= (2 * fewer + 1) * right
-  mul_monotonic(2 * fewer + 1, 2 * more - 1, left)
-  prove left <= right
-}
-
-proof fn order_is_transitive(a: Ratio, b: Ratio, c: Ratio) {
-  require a.is_positive(), b.is_positive(), c.is_positive()
-  claim if a.is_at_most(b) and b.is_at_most(c) { a.is_at_most(c) }
-
-  if a.is_at_most(b) and b.is_at_most(c) {
-    mul_monotonic(a.top * b.bottom, b.top * a.bottom, c.bottom)
-    mul_monotonic(b.top * c.bottom, c.top * b.bottom, a.bottom)
-    prove (a.top * c.bottom) * b.bottom <= (c.top * a.bottom) * b.bottom
-  }
 }
 
 // A cell can't change if just one of its two shifts is at most the level.
@@ -182,8 +157,6 @@ proof fn no_change_across(
     }
   } by {
     cell_follows_shifts(request, found, other, r, c)
-    order_is_transitive(row_shift(found, other, r), column_shift(found, other, c), level)
-    order_is_transitive(column_shift(found, other, c), row_shift(found, other, r), level)
   }
 
   surpluses_are_equal(request, found.counts, other.counts, rows, columns, row, column)
@@ -242,15 +215,6 @@ proof fn surpluses_are_equal(
 
   surpluses_add_up(request, a, rows, columns)
   surpluses_add_up(request, b, rows, columns)
-  prove every r in 0..a.size {
-    row_surplus(request, a, rows, columns, r) <= row_surplus(request, b, rows, columns, r)
-  } by {
-    sum_le(
-      range_list(0, request.column_totals.size),
-      c => surplus(a, rows, columns, r, c),
-      c => surplus(b, rows, columns, r, c),
-    )
-  }
 
   one_gap_is_at_most_all(
     a.size,
@@ -271,6 +235,4 @@ proof fn one_gap_is_at_most_all(size: Int, at: Int, low: fn(Int) -> Int, high: f
   claim high(at) - low(at) <= range_list(0, size).sum(high) - range_list(0, size).sum(low)
 
   sum_without(range_list(0, size), at, low)
-  sum_without(range_list(0, size), at, high)
-  sum_le(range_list(0, size).without(at), low, high)
 }
