@@ -7,6 +7,7 @@ import ./model/answer
 import ./model/bottleneck
 import ./model/fraction
 import ./model/request
+import ./model/ties
 import ./solver/divisors
 import ./solver/draft { Draft }
 import ./solver/feasibility
@@ -38,6 +39,7 @@ pub fn solve(wanted: Request) -> Answer fails Problem {
     answer.meets_totals(wanted, result.counts) and result.is_explained_by_divisors(wanted)
   }
 
+  claim if succeeds { ties.are_real(wanted, result) }
   claim (fails :malformed(_)) == not wanted.is_well_formed()
   claim if fails :impossible(reason) { reason.is_real(wanted) }
 
@@ -46,6 +48,7 @@ pub fn solve(wanted: Request) -> Answer fails Problem {
 
   found = search(wanted)
   if not found.is_valid_for(wanted) { panic("the search found an answer that breaks the rules") }
+  if not ties.are_on_rings(wanted, found) { panic("the search marked a cell that can't change") }
   found
 }
 

@@ -34,6 +34,23 @@ test "a tie is reported when the first row and column have no part in it" {
   expect found.has_ties()
 }
 
+test "a tie can run the length of the table" {
+  // Each row shares a unit between two neighboring columns, and the last row closes the ring.
+  size = 50
+  weights = List.filled_by(
+    size,
+    row => List.filled_by(size, column => if (column - row).floor_mod(size) <= 1 { 1 } else { 0 }),
+  )
+  found = solve(square(weights, 1))
+  expect found.ties.map(row => row.map(tie => if tie is none { 0 } else { 1 })) == weights
+}
+
+test "larger tables that are full of halves get an answer" (seed: Int) {
+  // `solve` would panic if it marked a half that isn't a tie.
+  possible = possible_request(seed, 14, each(1, 3), each(1, 3, 1000))
+  expect solve(possible).is_valid_for(possible)
+}
+
 test "a race that's closer than the logarithms can see goes to the winner" {
   // n * (n + 2) is one less than (n + 1) * (n + 1).
   n = Int.max_value() - each(2..12)

@@ -4,7 +4,7 @@
 part proofs/uniqueness
 
 import ./apportion { Answer, Bottleneck, Fraction, Request, Tie }
-import ./model/answer { column_sum, is_rounded, meets_totals }
+import ./model/answer { column_sum, is_rounded, is_valid, meets_totals }
 import ./model/bottleneck { total_of }
 
 // Whether a table could be used at all, however unfair it is.
@@ -23,10 +23,6 @@ pub proof fn answers_are_allowed(request: Request, found: Answer) {
   require request.is_well_formed()
   require meets_totals(request, found.counts), found.is_explained_by_divisors(request)
   claim is_allowed(request, found.counts)
-}
-
-spec fn is_valid(request: Request, found: Answer) -> Bool {
-  meets_totals(request, found.counts) and found.is_explained_by_divisors(request)
 }
 
 // No tie is hidden. Whatever divisors another valid answer has, it only differs in a marked cell,

@@ -74,6 +74,10 @@ pub spec fn Answer.is_explained_by_divisors(self, request: Request) -> Bool {
     }
 }
 
+pub spec fn is_valid(request: Request, found: Answer) -> Bool {
+  meets_totals(request, found.counts) and found.is_explained_by_divisors(request)
+}
+
 // Checks every total and every cell, in exact arithmetic.
 pub fn Answer.is_valid_for(self, request: Request) -> Bool {
   claim result == (meets_totals(request, @counts) and @is_explained_by_divisors(request))
