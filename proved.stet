@@ -6,6 +6,7 @@ part proofs/uniqueness
 import ./apportion { Answer, Bottleneck, Fraction, Request, Tie }
 import ./model/answer { column_sum, is_rounded, is_valid, meets_totals }
 import ./model/bottleneck { total_of }
+import ./model/ties
 
 // Whether a table could be used at all, however unfair it is.
 spec fn is_allowed(request: Request, counts: [List<Int>]) -> Bool {
@@ -49,6 +50,29 @@ pub proof fn only_marked_cells_differ(
   cell_follows_shifts(request, found, other, row, column)
   no_change_across(request, found, other, by_row, row, column)
   no_change_across(request, found, other, by_column, row, column)
+}
+
+// Lots are due exactly when `has_ties` says so, for any answer that `solve` returns.
+pub proof fn has_ties_means_another_table(request: Request, found: Answer) {
+  require request.is_well_formed(), is_valid(request, found), ties.are_real(request, found)
+  claim found.has_ties()
+    == any other: Answer { is_valid(request, other) and other.counts != found.counts }
+
+  if not found.has_ties() {
+    prove every other: Answer {
+      if is_valid(request, other) { other.counts == found.counts }
+    } by {
+      prove every row in 0..request.row_totals.size {
+        every column in 0..request.column_totals.size {
+          other.counts[row][column] == found.counts[row][column]
+        }
+      } by {
+        only_marked_cells_differ(request, found, other, row, column)
+      }
+
+      prove every row in 0..request.row_totals.size { other.counts[row] == found.counts[row] }
+    }
+  }
 }
 
 // A request that's refused as impossible couldn't have been met by any table.
