@@ -41,6 +41,7 @@ pub fn solve(wanted: Request) -> Answer fails Problem {
 
   claim if succeeds { ties.are_real(wanted, result) }
   claim (fails :malformed(_)) == not wanted.is_well_formed()
+  claim if fails :malformed(mistake) { wanted.has_mistake(mistake) }
   claim if fails :impossible(reason) { reason.is_real(wanted) }
 
   if wanted.mistake() is some(mistake) { fail :malformed(mistake) }

@@ -147,9 +147,7 @@ test "divisors stay short when transfers run the length of the table" (seed: u8)
 }
 
 test "a problem prints as a sentence" {
-  _ = solve(square([[1, 1], [0, 0]], 2)) catch problem {
-    expect "{problem}" == "row 1 must get 2, but every weight there is zero"
-  }
-
+  expect solve(square([[1, 1], [0, 0]], 2)) fails problem
+    and "{problem}" == "row 1 must get 2, but every weight there is zero"
   expect "{Problem.malformed(:negative_row_total(3))}" == "the total of row 3 is negative"
 }

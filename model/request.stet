@@ -43,9 +43,28 @@ pub spec fn Request.is_well_formed(self) -> Bool {
     and @row_totals.sum() == @column_totals.sum()
 }
 
+// Whether what the mistake says of the request is true.
+pub spec fn Request.has_mistake(self, mistake: Mistake) -> Bool {
+  match mistake {
+    :wrong_row_count => @weights.size != @row_totals.size
+    :wrong_row_length(row) => 0 <= row < @weights.size and @weights[row].size != @column_totals.size
+    :negative_weight(row, column) =>
+      0 <= row < @weights.size and is_negative_at(@weights[row], column)
+    :negative_row_total(row) => is_negative_at(@row_totals, row)
+    :negative_column_total(column) => is_negative_at(@column_totals, column)
+    :totals_differ(rows, columns) =>
+      rows == @row_totals.sum() and columns == @column_totals.sum() and rows != columns
+  }
+}
+
+spec fn is_negative_at(numbers: [Int], at: Int) -> Bool {
+  0 <= at < numbers.size and numbers[at] < 0
+}
+
 // Returns the first mistake in the request, if it has any.
 pub fn Request.mistake(self) -> Mistake? {
   claim (result is none) == @is_well_formed()
+  claim if result is some(mistake) { @has_mistake(mistake) }
 
   if @weights.size != @row_totals.size { return :wrong_row_count }
   for row, weights in @weights {
