@@ -1,5 +1,5 @@
 import random
-import ./solver/samples { election, possible_request }
+import ./solver/samples { election, lopsided_ring, possible_request }
 
 fn square(weights: List<List<Int>>, total: Int) -> Request {
   totals = List.filled(weights.size, total)
@@ -108,6 +108,12 @@ test "a heavy cell that the totals leave empty gets nothing" {
 
 test "large totals get a valid answer" (seed: Int) {
   possible = possible_request(seed, 4, each(2, Int.max_value()), each(1000, Int.max_value() / 4))
+  expect solve(possible).is_valid_for(possible)
+}
+
+test "a sparse table with totals of every size gets an answer" {
+  // The divisors of these once drifted apart until their logarithms overflowed.
+  possible = lopsided_ring(each(0..4), 100, 1)
   expect solve(possible).is_valid_for(possible)
 }
 

@@ -13,6 +13,10 @@ import ./logarithm
 // Dealing out this many units costs about as much as refining once.
 const most_units_per_cell = 4
 
+// Weights and counts have at most about 64 bits. So a cell whose divisors multiply to 2^128 or more
+// holds nothing and is far from holding anything, and no cell's multiply to 2^-128 or less.
+const widest_gap = 128 * logarithm.one
+
 pub table Step | change: Int {
   up           | 1
   down         | -1
@@ -114,6 +118,31 @@ pub fn Draft.refine(edit self) {
       while @room(@cells[index], step) is some(room) and room < 0 { @step(index, step) }
     }
   }
+}
+
+// If any divisor has strayed far from 1, this moves the lowest level to 0 and closes every gap
+// that's wider than a cell could need. It changes no count. An empty cell allows any divisors that
+// are large enough, and each search for chains can multiply the gaps that earlier ones left, so
+// without this they'd grow until they overflowed.
+pub fn Draft.close_gaps(edit self) {
+  if @lines.all(line => line.log_divisor.abs() <= widest_gap) { return }
+
+  levels = List.filled_by(@lines.size, line => @sign_of(line) * @lines[line].log_divisor)
+  order = List.filled_by(levels.size, line => line).sorted_by(line => levels[line])
+  var level: i128 = 0
+  for at, line in order {
+    if at > 0 {
+      level += min(levels[line] - levels[order[at - 1]], widest_gap)
+    }
+
+    @lines[line].log_divisor = @sign_of(line) * level
+  }
+}
+
+// A line's level is the logarithm of its divisor, times this. A cell's quotient then depends only
+// on the gap between its row's level and its column's.
+fn Draft.sign_of(self, line: Int) -> Int {
+  if line < @row_count { 1 } else { -1 }
 }
 
 pub fn Draft.side_of(self, line: Int) -> Side {

@@ -32,6 +32,24 @@ pub fn possible_request(seed: Int, most_lines: Int, most_weight: Int, most_count
   Request { weights, row_totals, column_totals }
 }
 
+// Returns a possible request in which each row only has weight in two neighboring columns, and
+// whose totals are of every size from 0 up. Many of its cells have to stay empty.
+pub fn lopsided_ring(seed: Int, size: Size, most_weight: Int) -> Request {
+  var rng = random.new(seed)
+  var weights = List.filled(size, List.filled(size, 0))
+  var row_totals = List.filled(size, 0), column_totals = List.filled(size, 0)
+  for row in 0..size {
+    for column in [row, (row + 1) % size] {
+      count = if rng.below(4) == 0 { 0 } else { rng.between(0, 1 << rng.below(62)) }
+      row_totals[row] += count
+      column_totals[column] += count
+      weights[row][column] = rng.between(1, most_weight)
+    }
+  }
+
+  Request { weights, row_totals, column_totals }
+}
+
 pub fn is_consistent(table: Draft) -> Bool {
   table.cells.all(cell => Step.all.all(step => (table.room(cell, step) else 0) >= 0))
 }

@@ -33,6 +33,7 @@ fn balance(edit table: Draft, allowed: i128) {
 
       open_chains(edit table, side)
       transfer(edit table)
+      table.close_gaps()
       if table.imbalance() >= before { panic("a possible request always has a chain") }
     }
   }
