@@ -152,6 +152,31 @@ test "divisors stay short when transfers run the length of the table" (seed: u8)
   }
 }
 
+test "the middle column's divisor is near 1, in each separate part of a table" (seed: Int) {
+  // Two blocks of five rows and columns share no cell. Their columns are of very different sizes.
+  var rng = random.new(seed)
+  scales = List.filled_by(10, _ => 1 << rng.below(40))
+  weights = List.filled_by(10, row => List.filled_by(10, column => if row / 5 == column / 5 {
+    scales[column] * rng.between(100, 999)
+  } else {
+    0
+  }))
+
+  for block in solve(square(weights, 20)).column_divisors.chunks(5) {
+    middle = block
+      .map(divisor => divisor.to_float() else panic("it's within 2^50 of 1"))
+      .sorted_by(value => value)[2]
+    expect 1.0 / 3.0 < middle < 3.0
+  }
+}
+
+test "divisors are in their lowest terms" (seed: Int) {
+  found = solve(possible_request(seed, 5, each(2, 1000), 5))
+  for divisor in found.row_divisors + found.column_divisors {
+    expect "{divisor.numerator.gcd(divisor.denominator)}" == "1"
+  }
+}
+
 test "a problem prints as a sentence" {
   expect solve(square([[1, 1], [0, 0]], 2)) fails problem
     and "{problem}" == "row 1 must get 2, but every weight there is zero"

@@ -25,3 +25,10 @@ test "a value that no float holds isn't turned into zero or infinity" {
   expect huge.to_float() is none
   expect Fraction(1).over(huge).to_float() is none
 }
+
+test "a value that a float holds is returned, however long its terms are" {
+  (one, ten) = (Nat.from_u64(1), Nat.from_u64(10))
+  expect Fraction { numerator: one, denominator: ten.pow(300) }.to_float() == 1e-300
+  expect Fraction { numerator: ten.pow(300), denominator: one }.to_float() == 1e300
+  expect Fraction { numerator: ten.pow(400), denominator: ten.pow(401) }.to_float() == 0.1
+}
