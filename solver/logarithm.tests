@@ -17,6 +17,19 @@ test "the logarithm of a product is the sum of the logarithms" (a: Positive, b: 
   expect (of_fraction(product) - of_int(a) - of_int(b)).abs() <= 2
 }
 
+test "the errors in a cell's room are far inside the tolerance" (
+  weight: Positive,
+  halves: Positive,
+  top: Positive,
+  bottom: Positive,
+) {
+  // These divisors put the quotient exactly on a half-way point, so the true room is 0.
+  row = Fraction(u64(top), u64(bottom))
+  column = Fraction(2 * u64(weight), u64(halves)).over(row)
+  room = of_fraction(row) + of_fraction(column) - (of_int(2 * i128(weight)) - of_int(halves))
+  expect 16 * room.abs() <= tolerance
+}
+
 test "neighbors are told apart" (number: u64) {
   expect of_int(i128(number) + 2) - of_int(i128(number) + 1) > tolerance
 }

@@ -1,0 +1,84 @@
+// Every possible request has to get an answer. These mix the shapes and the sizes of number that
+// are hardest for the search, in tables that are too large to compare with every other table.
+
+import apportion { Request }
+import random
+
+type Shape = full | sparse | ring | triangle | staircase
+
+type Numbers =
+  | ones
+  | small_odd
+  | nearly_largest
+  | powers_of_two
+  | powers_of_three
+  | extremes
+  | any_size
+
+fn has_weight(
+  shape: Shape,
+  row: Int,
+  column: Int,
+  column_count: Int,
+  edit rng: random.Rng,
+) -> Bool {
+  match shape {
+    :full => true
+    :sparse => rng.below(column_count) <= 1
+    :ring => (column - row).floor_mod(column_count) <= 1
+    :triangle => column >= row
+    :staircase => column <= row % column_count
+  }
+}
+
+fn draw(numbers: Numbers, edit rng: random.Rng) -> Int {
+  match numbers {
+    :ones => 1
+    :small_odd => 2 * rng.below(5) + 1
+    :nearly_largest => Int.max_value() - rng.below(4)
+    :powers_of_two => 1 << rng.below(63)
+    :powers_of_three => 3.pow(rng.below(40))
+    :extremes => if rng.below(2) == 0 { 1 } else { Int.max_value() }
+    :any_size => rng.between(1, 1 << rng.below(63))
+  }
+}
+
+// The totals come from a hidden table. A staircase's only uses the last weighted cell of each row,
+// which forces the others to 0.
+fn possible_request(seed: Int, shape: Shape, weighing: Numbers, counting: Numbers) -> Request {
+  var rng = random.new(seed)
+  var row_totals = List.filled(rng.between(1, 24), 0)
+  var column_totals = List.filled(rng.between(1, 24), 0)
+  var weights = List.filled(row_totals.size, List.filled(column_totals.size, 0))
+  empty_eighths = rng.below(8)
+  for row in 0..row_totals.size {
+    for column in 0..column_totals.size {
+      if not has_weight(shape, row, column, column_totals.size, edit rng) { continue }
+
+      weights[row][column] = draw(weighing, edit rng)
+      is_forced_empty = shape is :staircase and column != row % column_totals.size
+      if is_forced_empty or rng.below(8) < empty_eighths { continue }
+
+      room = Int.max_value() - max(row_totals[row], column_totals[column])
+      count = min(draw(counting, edit rng), room)
+      row_totals[row] += count
+      column_totals[column] += count
+    }
+  }
+
+  Request { weights, row_totals, column_totals }
+}
+
+test "every shape gets an answer, with every kind of weight and total" {
+  set_time_limit(120s)
+  (shape, weighing, counting) = (each(Shape.all), each(Numbers.all), each(Numbers.all))
+  seed = 100 * Int(shape) + 10 * Int(weighing) + Int(counting)
+  request = possible_request(seed, shape, weighing, counting)
+  expect apportion.solve(request).is_valid_for(request)
+}
+
+test "so does a generated request" (seed: Int, shape: Shape, weighing: Numbers, counting: Numbers) {
+  set_time_limit(120s)
+  request = possible_request(seed, shape, weighing, counting)
+  expect apportion.solve(request).is_valid_for(request)
+}
