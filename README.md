@@ -40,7 +40,23 @@ Weights and totals can be any Ints from 0 up. Rows and columns are numbered from
 ## How it works
 A maximum flow first decides whether the totals can be met. Rows and columns are then scaled in turn, and single units are transferred along chains to settle what remains. Large totals are solved coarsely first, and then refined. The search uses fixed-point logarithms, and its last step uses exact fractions, so no float ever decides a cell.
 
-A council's table takes about a millisecond. One of 1,000 by 1,000 takes about 2 seconds, or 10 to 30 if its counts are large. The slow case is a very long table whose totals force many weighted cells to 0, where the time grows with the square of the length: 10,000 by 2 takes about 6 seconds.
+## How long it takes
+A council's table takes about a millisecond. With weight in every cell, 100,000 by 2 takes about 3 seconds, and 1,000 by 1,000 takes from 3 to 30, as its totals grow.
+
+**The limit is a table whose totals force many weighted cells to 0.** There the time grows with the square of the number of rows, and also with the number of columns and the digits in the totals. An example is two columns, where the even rows only have weight in column 0 and use up its total, and the odd rows have weight in both. slow/limits.stet times such tables, with weights up to a million:
+
+| Table | Row totals up to | Time |
+|-|-|-|
+| 10,000 by 2 | 100 | 2 seconds |
+| 2,500 by 2 | a million | 8 seconds |
+| 5,000 by 2 | a million | 30 seconds |
+| 10,000 by 2 | a million | 2 minutes |
+| 2,500 by 2 | 10^15 | 26 seconds |
+| 2,500 by 20 | a million | 15 seconds |
+| 300 by 300 | a million | 3 seconds |
+| 1,000 by 1,000 | a million | 3 minutes |
+
+So with large totals, such a table takes minutes once it has several thousand rows, or a thousand each way. At that rate 100,000 by 2 would take hours. Its divisors can also run to thousands of digits. These are measurements, and no bound is proved. `solve` has no time limit of its own, so if strangers send the requests, limit their size or call it through `tasks.isolated`.
 
 ## What's proved, checked and tested
 **Checked on every call.** `solve` checks its own result, and would panic rather than return a wrong one. It's proved that nothing it returns can break these rules:
