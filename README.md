@@ -31,6 +31,7 @@ Weights and totals can be any Ints from 0 up. Rows and columns are numbered from
 | `answer.counts[row][column]` | The whole numbers. |
 | `answer.row_divisors`, `answer.column_divisors` | Exact Fractions, with a `numerator`, a `denominator` and `to_float()`. Each prints as a decimal, unless a tie needs one such as `2/3`. |
 | `answer.ties[row][column]` | `:rounded_up` or `:rounded_down` if the quotient ends in exactly one half, and otherwise none. |
+| `answer.has_ties()` | Whether any cell is marked. |
 | `answer.is_valid_for(request)` | Checks the totals, the rounding and the marks of any Answer, including one that you build from someone else's figures, with divisors such as `Fraction(9, 10)`. |
 | `:impossible(bottleneck)` | The zero weights rule out every table. The Bottleneck has the `rows` and `columns` at fault, which of them are the `short_side`, and how much is `needed` and `available`. |
 | `:malformed(mistake)` | The table has the wrong shape, a number is negative, or the row and column totals have different sums. |
@@ -59,15 +60,27 @@ A council's table takes about a millisecond. With weight in every cell, 100,000 
 So with large totals, such a table takes minutes once it has several thousand rows, or a thousand each way. At that rate 100,000 by 2 would take hours. Its divisors can also run to thousands of digits. These are measurements, and no bound is proved. `solve` has no time limit of its own, so if strangers send the requests, limit their size or call it through `tasks.isolated`.
 
 ## What's proved, checked and tested
+A valid answer is one that follows the first two rules below. The proofs cover the calls that return, and rely on the claims of the `big` package.
+
 **Checked on every call.** `solve` checks its own result, and would panic rather than return a wrong one. It's proved that nothing it returns can break these rules:
 - Every row and column meets its total exactly.
 - Each cell is its weight divided by its two divisors and rounded, and is marked exactly when that quotient ends in one half.
 - No count is negative, and a cell of zero weight gets nothing.
-- If a request is refused as impossible, the rows and columns that it names really are short by the amounts given, and no table at all could meet it.
+- No tie is made up: each marked cell is different in some other valid answer.
+- No tie is hidden: any other valid answer, whatever its divisors, differs only in marked cells, by one unit in the way that each mark says.
+- `has_ties()` is true exactly when another valid answer has different counts.
+- If a request is refused as impossible, the rows and columns that it names really are short by the amounts given, and no table at all could meet it. Both lists are in ascending order, name no line twice, and stay inside the table.
 
-**Proved outright.** A request is refused as malformed exactly when it is. `is_valid_for` accepts exactly the answers that follow the first two rules.
+**Proved outright.**
+- A request is refused as malformed exactly when it is, and the Mistake that it's given is true of it.
+- `is_valid_for` accepts exactly the valid answers. It doesn't ask whether their marked cells could really change.
+- A Fraction prints as its exact value, however many digits that takes. For the form `2/3`, it's checked on every call that reducing it loses nothing.
 
 **Only tested.**
-- The search always ends, and without a panic. This is tried on generated requests with numbers up to the largest Int, and on tables of a million cells.
-- The marked cells are just those in which equally valid tables differ. Small requests are compared with a search of every table.
-- Divisors are short, are decimals outside ties, and print as their exact values.
+- Every possible request gets an answer: the search ends, and passes its checks without a panic. This is tried on generated tables of many shapes, up to 24 by 24 with numbers up to the largest Int, on sparse ones up to 200 by 200, and on one of a million cells.
+- A refusal names all the separate shortages on one side, in the fewest lines. Requests up to 7 by 7 are compared with a search of every set of lines.
+- Divisors are in their lowest terms, are decimals outside ties, and are short in ordinary tables. The middle column's is near 1.
+- `to_float()`, the arithmetic on Fractions, and the sentence that a Problem prints as.
+- The package builds once it's added to another program, and the example above prints what it says (test/added.sh).
+
+The proved rules are also tested without the package's own checks. Small requests are compared with a search of every table, and cells are worked out again from the divisors as they print.

@@ -78,7 +78,8 @@ pub spec fn is_valid(request: Request, found: Answer) -> Bool {
   meets_totals(request, found.counts) and found.is_explained_by_divisors(request)
 }
 
-// Checks every total and every cell, in exact arithmetic.
+// Checks every total and every cell, in exact arithmetic. It accepts a marked half that no other
+// table could change, since someone else's divisors may leave one.
 pub fn Answer.is_valid_for(self, request: Request) -> Bool {
   claim result == (meets_totals(request, @counts) and @is_explained_by_divisors(request))
 
