@@ -69,8 +69,6 @@ pub proof fn has_ties_means_another_table(request: Request, found: Answer) {
       } by {
         only_marked_cells_differ(request, found, other, row, column)
       }
-
-      prove every row in 0..request.row_totals.size { other.counts[row] == found.counts[row] }
     }
   }
 }

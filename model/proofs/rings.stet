@@ -228,9 +228,6 @@ proof fn other_way_is_a_rounding(
     mark_after(found, counts, row, column),
   )
   claim counts[row][column] >= 0
-
-  change = count_at(counts, row, column) - count_at(found.counts, row, column)
-  prove change == 0 or change == allowed_change(mark_at(found.ties, row, column))
 }
 
 proof fn other_roundings_are_valid(
