@@ -117,6 +117,22 @@ test "a sparse table with totals of every size gets an answer" {
   expect solve(possible).is_valid_for(possible)
 }
 
+test "a tall table whose totals leave half of a column empty gets an answer in good time" {
+  // The even rows use up column 0, though the odd rows have weight there too.
+  var rng = random.new(7), column_totals: List<Int> = [0, 0]
+  weights = List.filled_by(6000, row => List.filled_by(2, column => if column <= row % 2 {
+    rng.between(1, 1_000_000)
+  } else {
+    0
+  }))
+
+  row_totals = weights.map(_ => rng.between(1, 1_000_000))
+  for row, total in row_totals { column_totals[row % 2] += total }
+
+  found = solve(Request { weights, row_totals, column_totals })
+  for row, total in row_totals { expect found.counts[row][row % 2] == total }
+}
+
 test "divisors can be too far apart for floats" {
   // Each row has a light cell and a heavy one, and has to give each of them one unit.
   size = 30
