@@ -21,10 +21,11 @@ pub fn settle(edit table: Draft) {
 }
 
 fn balance(edit table: Draft, allowed: i128) {
-  loop {
-    // A transfer can take scaling past the point where it stalled, so it gets another turn.
-    scaling.scale(edit table, allowed)
+  // Scaling only gets one turn. Searches gather the imbalance into a few lines, where they can
+  // settle much of it at once, and scaling between them would spread it out again.
+  scaling.scale(edit table, allowed)
 
+  loop {
     // A search from one side finds a chain to each line at the far end, but they may all start at
     // the same line. Searching from the other side then gives the rest their chains.
     for side in Side.all {
