@@ -133,6 +133,24 @@ test "a tall table whose totals leave half of a column empty gets an answer in g
   for row, total in row_totals { expect found.counts[row][row % 2] == total }
 }
 
+test "a square table of two blocks gets an answer in good time" {
+  set_time_limit(45s)
+
+  // The even rows use up the even columns, though the odd rows have weight there too.
+  var rng = random.new(7)
+  size = 400
+  weights = List.filled_by(size, row => List.filled_by(size, column => if column % 2 <= row % 2 {
+    rng.between(1, 1_000_000)
+  } else {
+    0
+  }))
+
+  found = solve(square(weights, 100_000_000))
+  for row in 1..size by 2 {
+    for column in 0..size by 2 { expect found.counts[row][column] == 0 }
+  }
+}
+
 test "divisors can be too far apart for floats" {
   // Each row has a light cell and a heavy one, and has to give each of them one unit.
   size = 30
