@@ -6,10 +6,8 @@ import apportion { Request }
 import random
 import tasks
 
-const line_count = 4000
-
-// The slowest of these take about 10 times as long as an ordinary table.
-const most_times_slower = 50
+// The slowest of these take about 5 times as long as an ordinary table.
+const most_times_slower = 20
 
 // Each row has a column of its own, in turn.
 type Layout = full | staircase | alternating
@@ -39,14 +37,14 @@ fn weight(weights: Weights, is_inside: Bool, edit rng: random.Rng) -> Int {
 // Where the units are in the hidden table that the totals come from.
 type Units = everywhere | in_own_column
 
-data Kind { layout: Layout, weights: Weights, units: Units, column_count: Size }
+data Kind { layout: Layout, weights: Weights, units: Units }
 
-fn request(kind: Kind) -> Request {
-  var rng = random.new(7), weights = List.filled(line_count, List.filled(kind.column_count, 0))
-  var row_totals = List.filled(line_count, 0), column_totals = List.filled(kind.column_count, 0)
-  for row in 0..line_count {
-    own = row % kind.column_count
-    for column in 0..kind.column_count {
+fn request(kind: Kind, row_count: Size, column_count: Size) -> Request {
+  var rng = random.new(7), weights = List.filled(row_count, List.filled(column_count, 0))
+  var row_totals = List.filled(row_count, 0), column_totals = List.filled(column_count, 0)
+  for row in 0..row_count {
+    own = row % column_count
+    for column in 0..column_count {
       weights[row][column] = weight(kind.weights, is_in_layout(kind.layout, own, column), edit rng)
       if weights[row][column] == 0 or (kind.units is :in_own_column and column != own) { continue }
 
@@ -70,40 +68,46 @@ fn turned(tall: Request) -> Request {
   }
 }
 
-fn time_limit(column_count: Size) -> Duration {
-  usual = request(Kind { layout: :full, weights: :ordinary, units: :everywhere, column_count })
+fn time_limit(row_count: Size, column_count: Size) -> Duration {
+  usual =
+    request(Kind { layout: :full, weights: :ordinary, units: :everywhere }, row_count, column_count)
   start = Clock.monotonic()
   _ = apportion.solve(usual)
   (Clock.monotonic() - start) * most_times_slower
 }
 
-fn keeps_pace(name: Str, wanted: Request, limit: Duration) -> Bool {
+fn keeps_pace(kind: Kind, wanted: Request, limit: Duration) -> Bool {
   _ = tasks.isolated(
     limits: tasks.Limits { cpu: :total(limit) },
     () => apportion.solve(wanted),
   ) catch tasks.StopReport(report) {
-    Log.line("{name}: {report}")
+    Log.line("{kind}, {wanted.row_totals.size} by {wanted.column_totals.size}: {report}")
     return false
   }
 
   true
 }
 
-fn main() -> u8 {
-  var is_passing = true
-  for column_count in [2, 4] {
-    limit = time_limit(column_count)
-    for layout in Layout.all {
-      for weights in Weights.all {
-        for units in Units.all {
-          kind = Kind { layout, weights, units, column_count }
-          tall = request(kind)
-          if not keeps_pace("{kind}", tall, limit) { is_passing = false }
-          if not keeps_pace("{kind}, turned", turned(tall), limit) { is_passing = false }
+fn slow_tables(row_count: Size, column_count: Size, layouts: [Layout]) -> Int {
+  limit = time_limit(row_count, column_count)
+  var count = 0
+  for layout in layouts {
+    for weights in Weights.all {
+      for units in Units.all {
+        kind = Kind { layout, weights, units }
+        tall = request(kind, row_count, column_count)
+        for wanted in [tall, turned(tall)] {
+          if not keeps_pace(kind, wanted, limit) { count += 1 }
         }
       }
     }
   }
 
-  if is_passing { 0 } else { 1 }
+  count
+}
+
+fn main() -> u8 {
+  // With two columns, an alternating layout is a staircase.
+  count = slow_tables(16_000, 2, [:full, :staircase]) + slow_tables(4000, 4, Layout.all)
+  if count == 0 { 0 } else { 1 }
 }
