@@ -8,7 +8,6 @@ import ./draft { Cell, Draft, Step }
 import ./exact { Solution }
 import ./logarithm
 import ./scaling
-import ./transfer { step_after }
 
 // More rounds than this hardly shorten the divisors.
 const centering_rounds = 4
@@ -32,7 +31,7 @@ pub fn choose(take table: Draft) -> Solution {
 // Returns a graph of the lines, with an edge for each step of a chain that passes the test.
 fn joined_by(table: Draft, is_joined: fn(Cell, Step) -> Bool) -> Graph {
   Graph.filled_by(table.lines.size, (edit edges, line) => {
-    step = step_after(table, line, :rows)
+    step = table.step_after(line, :rows)
     for index in table.lines[line].cells {
       cell = table.cells[index]
       if is_joined(cell, step) { edges.add(cell.across(line)) }
@@ -66,7 +65,7 @@ fn loosen_chains(edit table: Draft) {
 
   share = spare / ((heights.max() else return) + 1)
   for line, ring in rings.labels {
-    table.lines[line].log_divisor += share * heights[ring] * step_after(table, line, :rows).change
+    table.lines[line].log_divisor += share * heights[ring] * table.step_after(line, :rows).change
   }
 }
 
@@ -82,7 +81,7 @@ fn bring_columns_near_one(edit table: Draft) {
     logs = columns.map(line => table.lines[line].log_divisor).sorted()
     median = logs.get(logs.size / 2) else continue
     for line in part {
-      table.lines[line].log_divisor += median * step_after(table, line, :rows).change
+      table.lines[line].log_divisor += median * table.step_after(line, :rows).change
     }
   }
 }
@@ -97,7 +96,7 @@ fn shorten(edit solution: Solution, groups: Components, group: Int) {
   // Cells inside the group keep their quotients, as one side is multiplied and the other divided.
   var to_lower = List<Limit>(), to_raise = List<Limit>()
   for line in members {
-    step = step_after(solution.table, line, side)
+    step = solution.table.step_after(line, side)
     for cell in solution.table.lines[line].cells {
       if groups.labels[solution.table.cells[cell].across(line)] == group { continue }
       add_limit(edit to_lower, solution.table, cell, step)

@@ -149,6 +149,16 @@ pub fn Draft.side_of(self, line: Int) -> Side {
   if line < @row_count { :rows } else { :columns }
 }
 
+// The step that a chain takes at the cell after `line`, if it adds units after the lines of `side`.
+pub fn Draft.step_after(self, line: Int, side: Side) -> Step {
+  if @side_of(line) == side { :up } else { :down }
+}
+
+// How many chains need to start at this line. It's negative if they need to end there.
+pub fn Draft.supply(self, line: Int, side: Side) -> i128 {
+  @lines[line].shortfall * @step_after(line, side).change
+}
+
 // How far the lines are from their totals, all added up.
 pub fn Draft.imbalance(self) -> i128 {
   var sum: i128 = 0

@@ -5,7 +5,6 @@ import ../model/answer { Answer, Tie }
 import ../model/fraction { Fraction }
 import ./draft { Cell, Draft, Step }
 import ./logarithm
-import ./transfer { step_after }
 
 // Each line's `log_divisor` is kept as the logarithm of its exact divisor.
 pub type Solution { pub readonly table: Draft, pub readonly divisors: List<Fraction> }
@@ -57,7 +56,7 @@ fn Solution.correct(edit self) {
 
   while queue.pop_front() is some(line) {
     is_queued[line] = false
-    step = step_after(@table, line, :rows)
+    step = @table.step_after(line, :rows)
     for index in copy @table.lines[line].cells {
       cell = @table.cells[index]
       if @position(cell, step) is not :past { continue }
@@ -67,7 +66,7 @@ fn Solution.correct(edit self) {
         // These cells are all at or past a half-way point, so rounding them the other way is right.
         @table.step(index, step)
         for push in pushes {
-          @table.step(push.cell, step_after(@table, push.line, :rows).reversed())
+          @table.step(push.cell, @table.step_after(push.line, :rows).reversed())
           pushed_by[push.line] = none
         }
 

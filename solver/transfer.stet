@@ -40,16 +40,6 @@ fn balance(edit table: Draft, allowed: i128) {
   }
 }
 
-// The step that a chain takes at the cell after `line`, if it adds units after the lines of `side`.
-pub fn step_after(table: Draft, line: Int, side: Side) -> Step {
-  if table.side_of(line) == side { :up } else { :down }
-}
-
-// How many chains need to start at this line. It's negative if they need to end there.
-fn supply(table: Draft, line: Int, side: Side) -> i128 {
-  table.lines[line].shortfall * step_after(table, line, side).change
-}
-
 // Moves the divisors just far enough to open chains to the lines where they should end.
 //
 // This is Dijkstra's search from the lines where they should start, and a cell's length is its
@@ -66,7 +56,7 @@ fn open_chains(edit table: Draft, side: Side) {
     farthest = arrival.distance
     if line.wanted > 0 {
       cell = arrival.cell else panic("a chain doesn't start where it ends")
-      table.step(cell, step_after(table, arrival.line, side).reversed())
+      table.step(cell, table.step_after(arrival.line, side).reversed())
       line.wanted -= 1
       if line.wanted > 0 {
         search.follow(table, table.cells[cell].across(arrival.line), cell)
@@ -82,7 +72,7 @@ fn open_chains(edit table: Draft, side: Side) {
 
   for index, line in search.lines {
     lead = farthest - (line.distance else continue)
-    table.lines[index].log_divisor -= lead * step_after(table, index, side).change
+    table.lines[index].log_divisor -= lead * table.step_after(index, side).change
   }
 }
 
@@ -99,7 +89,7 @@ type Search { side: Side, lines: List<Progress>, queue: Heap<Arrival> }
 fn Search.new(table: Draft, side: Side) -> Search {
   var search = Search { side, lines: [], queue: Heap() }
   for line in 0..table.lines.size {
-    starts = supply(table, line, side)
+    starts = table.supply(line, side)
     search.lines.push(Progress { wanted: max(-starts, 0) })
     if starts > 0 { search.add(Arrival { distance: 0, line, cell: none }) }
   }
@@ -110,7 +100,7 @@ fn Search.new(table: Draft, side: Side) -> Search {
 // Follows a cell out of a line that the search has gone through.
 inline fn Search.follow(edit self, table: Draft, from: Int, cell: Int) {
   start = @lines[from].distance else panic("the search has gone through this line")
-  room = table.room(table.cells[cell], step_after(table, from, @side)) else return
+  room = table.room(table.cells[cell], table.step_after(from, @side)) else return
   @add(Arrival { distance: start + room, line: table.cells[cell].across(from), cell })
 }
 
@@ -135,7 +125,7 @@ fn transfer(edit table: Draft) {
     }
   }
 
-  supplies = List.filled_by(table.lines.size, line => Int(supply(table, line, :rows)))
+  supplies = List.filled_by(table.lines.size, line => Int(table.supply(line, :rows)))
   for route, amount in flow.send(supplies, routes).amounts {
     (index, step) = moves[route]
     if amount > 0 { table.step(index, step) }
