@@ -168,7 +168,8 @@ test "divisors can be too far apart for floats" {
   expect found.column_divisors[size].over(found.column_divisors[0]).to_float() is none
 }
 
-test "divisors stay short when transfers run the length of the table" (seed: u8) {
+// Returns the most significant digits in any divisor of a banded table, or none if it has a tie.
+fn digits_for_band(seed: Int) -> Int? {
   var rng = random.new(seed)
   size = 40
   weights = List.filled_by(
@@ -180,10 +181,18 @@ test "divisors stay short when transfers run the length of the table" (seed: u8)
     }),
   )
   found = solve(square(weights, 10))
-  if found.has_ties() { return }
-  for divisor in found.row_divisors + found.column_divisors {
-    expect "{divisor}".replace(".", "").trim_chars("0").size <= 8
-  }
+  if found.has_ties() { return none }
+
+  divisors = found.row_divisors + found.column_divisors
+  divisors.map(divisor => "{divisor}".replace(".", "").trim_chars("0").size).max()
+}
+
+test "divisors stay short when transfers run the length of the table" (seed: u8) {
+  if digits_for_band(seed) is some(digits) { expect digits <= 8 }
+}
+
+test "one cell that's near a half doesn't lengthen the divisors of a whole chain" {
+  expect digits_for_band(each(178, 710, 10_363)) is some(digits) and digits <= 8
 }
 
 test "the middle column's divisor is near 1, in each separate part of a table" (seed: Int) {
