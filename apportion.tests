@@ -195,6 +195,11 @@ test "one cell that's near a half doesn't lengthen the divisors of a whole chain
   expect digits_for_band(each(178, 710, 10_363)) is some(digits) and digits <= 8
 }
 
+test "most banded tables have divisors of at most four digits" {
+  digits = List.filled_by(200, seed => seed).filter_map(digits_for_band)
+  expect 2 * digits.count(most => most <= 4) > digits.size
+}
+
 test "the middle column's divisor is near 1, in each separate part of a table" (seed: Int) {
   // Two blocks of five rows and columns share no cell. Their columns are of very different sizes.
   var rng = random.new(seed)
