@@ -55,15 +55,18 @@ fn loosen_chains(edit table: Draft) {
     }
   }
 
-  // The room comes out of the other cells, and each of them keeps some.
-  var spare = logarithm.one
+  // The room comes out of the cells that lead to a higher line, and each of them keeps some.
+  var share = logarithm.one / ((heights.max() else return) + 1)
   for cell in table.cells {
     for step in Step.all {
-      if table.room(cell, step) is some(room) and not is_tight(room) { spare = min(spare, room) }
+      (from, to) = cell.ends(step)
+      climb = heights[rings.labels[to]] - heights[rings.labels[from]]
+      if climb > 0 and table.room(cell, step) is some(room) {
+        share = min(share, room / (climb + 1))
+      }
     }
   }
 
-  share = spare / ((heights.max() else return) + 1)
   for line, ring in rings.labels {
     table.lines[line].log_divisor += share * heights[ring] * table.step_after(line, :rows).change
   }
