@@ -1,17 +1,25 @@
 // Alternate scaling: gives each row the divisor that meets its total, then each column, and
 // repeats. That never makes the imbalance worse, and soon removes most of it, but it can stall.
+// Scaling whole clusters of lines then often gets it going again.
 
+import graph { Components }
+import ../model/request { Side }
+import ./clusters
 import ./draft { Draft, Step }
 import ./logarithm
 
-// Scales rows and columns until the imbalance is at most `allowed`, or a round lowers it by no
-// more than a sixteenth. Transfers are quicker from there, most of all if many cells tie.
+// Scales until the imbalance is at most `allowed`, or a round lowers it by no more than a
+// sixteenth. Transfers are quicker from there, most of all if many cells tie.
 pub fn scale(edit table: Draft, allowed: i128) {
-  var imbalance = table.imbalance()
-  while imbalance > allowed {
+  while table.imbalance() > allowed {
+    goal = max(allowed, table.imbalance() - table.imbalance() / 16 - 1)
     scale_every_line(edit table)
-    if table.imbalance() >= imbalance - imbalance / 16 { return }
-    imbalance = table.imbalance()
+    if table.imbalance() <= goal { continue }
+
+    scale_every_cluster(edit table)
+    scale_every_line(edit table)
+    table.close_gaps()
+    if table.imbalance() > goal { return }
   }
 }
 
@@ -23,24 +31,69 @@ pub fn scale_every_line(edit table: Draft) {
   }
 }
 
-type Candidate { room: i128, cell: Int }
-
-fn has_less_room(a: Candidate, b: Candidate) -> Bool { a.room < b.room }
-
-// Steps the cells in the order that a moving divisor would reach them. `center` then moves it.
+// Steps a line's cells until they meet its total. `center` then moves its divisor to match.
 fn meet_total(edit table: Draft, line: Int) {
   step: Step = if table.lines[line].shortfall > 0 { :up } else { :down }
   candidates = table.lines[line].cells.filter_map(cell => candidate(table, cell, step))
-  var queue = Heap.of(candidates, has_less_room)
-  while table.lines[line].shortfall != 0 {
-    nearest = queue.pop(has_less_room) else panic("a line with a total has a cell with weight")
-    table.step(nearest.cell, step)
-    if candidate(table, nearest.cell, step) is some(next) { queue.push(next, has_less_room) }
+  _ = take_nearest(edit table, candidates, table.lines[line].shortfall.abs())
+  if table.lines[line].shortfall != 0 { panic("a line with a total has a cell with weight") }
+}
+
+// Scales clusters of every size, from the smallest up. That can add to the imbalance, since a unit
+// that reaches the right cluster may be in the wrong line.
+fn scale_every_cluster(edit table: Draft) {
+  var found = clusters.single_lines(table)
+  while clusters.merged(table, found) is some(larger) {
+    found = larger
+    for cluster in 0..found.count { scale_cluster(edit table, found, cluster) }
   }
 }
 
+// Moves a cluster's divisors together, until as many chains need to end in it as start there. The
+// cells inside it keep their quotients, as one side is multiplied and the other divided.
+fn scale_cluster(edit table: Draft, found: Components, cluster: Int) {
+  var supply: i128 = 0
+  for line in found.members(cluster) { supply += table.supply(line, :rows) }
+  if supply == 0 { return }
+
+  side: Side = if supply > 0 { :rows } else { :columns }
+  var candidates = List<Candidate>()
+  for line in found.members(cluster) {
+    for cell in table.lines[line].cells {
+      if found.labels[table.cells[cell].across(line)] == cluster { continue }
+      if candidate(table, cell, table.step_after(line, side)) is some(next) {
+        candidates.push(next)
+      }
+    }
+  }
+
+  // The cells can run out first, since totals that were rounded down may be impossible.
+  distance = take_nearest(edit table, candidates, supply.abs())
+  for line in found.members(cluster) {
+    table.lines[line].log_divisor -= distance * table.step_after(line, side).change
+  }
+}
+
+type Candidate { room: i128, cell: Int, step: Step }
+
+fn has_less_room(a: Candidate, b: Candidate) -> Bool { a.room < b.room }
+
 fn candidate(table: Draft, cell: Int, step: Step) -> Candidate? {
-  Candidate { room: try table.room(table.cells[cell], step), cell }
+  Candidate { room: try table.room(table.cells[cell], step), cell, step }
+}
+
+// Takes at most this many steps, in the order that a moving divisor would reach them. Returns how
+// far it has to move to reach the last.
+fn take_nearest(edit table: Draft, take candidates: List<Candidate>, most_steps: i128) -> i128 {
+  var queue = Heap.of(candidates, has_less_room), steps_left = most_steps, distance: i128 = 0
+  while steps_left > 0 and queue.pop(has_less_room) is some(Candidate { room, cell, step }) {
+    table.step(cell, step)
+    steps_left -= 1
+    distance = room
+    if candidate(table, cell, step) is some(next) { queue.push(next, has_less_room) }
+  }
+
+  distance
 }
 
 // Puts a line's divisor in the middle of the range that gives its counts.

@@ -24,10 +24,33 @@ test "each round meets the columns, keeps cells rounded and does no harm" (seed:
   }
 }
 
-test "scaling stops when it stalls" {
+test "scaling a cluster gets past a stall of its lines" {
   // The light cell has to get a unit, and it's a long way from one.
   weights: List<List<Int>> = [[1_000_000_000, 1], [0, 1]]
   var table = Draft(Request { weights, row_totals: [5, 5], column_totals: [4, 6] })
+  for _ in 0..10 { scale_every_line(edit table) }
+  expect table.imbalance() == 2 and is_consistent(table)
+
+  scale(edit table, 0)
+  expect counts_of(table) == [4, 1, 5] and is_consistent(table)
+}
+
+test "scaling stops when it stalls" {
+  weights: List<List<Int>> = [[0, 4, 2], [6, 1, 6], [9, 6, 3]]
+  var table = Draft(Request { weights, row_totals: [1, 2, 1], column_totals: [1, 1, 2] })
   scale(edit table, 0)
   expect table.imbalance() == 2 and is_consistent(table)
+}
+
+test "a scaled cluster is in balance, and keeps cells rounded" (seed: Int) {
+  var table = Draft(possible_request(seed, 8, each(3, Int.max_value()), 6))
+  while table.coarseness > 0 { table.refine() }
+  scale_every_line(edit table)
+
+  found = clusters.merged(table, clusters.single_lines(table)) else return
+  for cluster in 0..found.count {
+    scale_cluster(edit table, found, cluster)
+    expect found.members(cluster).sum(line => Int(table.supply(line, :rows))) == 0
+    expect is_consistent(table)
+  }
 }

@@ -4,7 +4,17 @@ import ./samples { counts_of, is_consistent, possible_request }
 test "a chain fills a cell that scaling stalls before" {
   weights: List<List<Int>> = [[1_000_000_000, 1], [0, 1]]
   var table = Draft(Request { weights, row_totals: [10, 10], column_totals: [9, 11] })
-  settle(edit table)
+  var settled = copy table
+  settle(edit settled)
+  expect counts_of(settled) == [9, 1, 10]
+
+  // Settling also scales clusters, so this does without them.
+  while table.coarseness > 0 { table.refine() }
+  for _ in 0..10 { scaling.scale_every_line(edit table) }
+  expect table.imbalance() == 2
+
+  open_chains(edit table, :rows)
+  transfer(edit table)
   expect counts_of(table) == [9, 1, 10]
 }
 
