@@ -58,6 +58,17 @@ test "a race that's closer than the logarithms can see goes to the winner" {
   expect solve(square([[n + 1, n], [n + 2, n + 1]], 1)).counts == [[1, 0], [0, 1]]
 }
 
+test "a thousand such races at once are decided in good time" {
+  // A row's weight in column 1 is one less than in column 0, which costs the heavier rows least.
+  weights = List.filled_by(1200, row => List.filled_by(2, column => Int.max_value() - row - column))
+  found = solve(Request { weights, row_totals: List.filled(1200, 1), column_totals: [600, 600] })
+  for row, counts in found.counts {
+    expect counts[1] == if row < 600 { 1 } else { 0 }
+  }
+
+  expect not found.has_ties()
+}
+
 test "a table with nothing in it has an answer" {
   expect solve(square([], 0)).counts == []
   expect solve(square([[0, 0], [0, 7]], 0)).counts == [[0, 0], [0, 0]]
