@@ -57,6 +57,25 @@ fn request(kind: Kind, row_count: Size, column_count: Size) -> Request {
   Request { weights, row_totals, column_totals }
 }
 
+// Returns a table in which any two rows nearly tie, more closely as `bits` grows. If the counts are
+// as large as the weights, the races are closer still.
+fn near_ties(bits: Size, has_large_counts: Bool, row_count: Size, column_count: Size) -> Request {
+  var weights = List.filled(row_count, List.filled(column_count, 0))
+  var row_totals = List.filled(row_count, 0), column_totals = List.filled(column_count, 0)
+  for row in 0..row_count {
+    for column in 0..column_count {
+      half = (1 << bits) + row + column
+      weights[row][column] = 2 * half + 3
+
+      count = (if has_large_counts { half } else { 0 }) + Int(column == row % column_count)
+      row_totals[row] += count
+      column_totals[column] += count
+    }
+  }
+
+  Request { weights, row_totals, column_totals }
+}
+
 fn turned(tall: Request) -> Request {
   Request {
     weights: List.filled_by(
@@ -76,16 +95,18 @@ fn time_limit(row_count: Size, column_count: Size) -> Duration {
   (Clock.monotonic() - start) * most_times_slower
 }
 
-fn keeps_pace(kind: Kind, wanted: Request, limit: Duration) -> Bool {
-  _ = tasks.isolated(
-    limits: tasks.Limits { cpu: :total(limit) },
-    () => apportion.solve(wanted),
-  ) catch tasks.StopReport(report) {
-    Log.line("{kind}, {wanted.row_totals.size} by {wanted.column_totals.size}: {report}")
-    return false
+// Solves a table both ways up, and returns how many of the two ran out of time.
+fn count_slow(name: Str, tall: Request, limit: Duration) -> Int {
+  var count = 0
+  limits = tasks.Limits { cpu: :total(limit) }
+  for wanted in [tall, turned(tall)] {
+    _ = tasks.isolated(limits: limits, () => apportion.solve(wanted)) catch tasks.StopReport(stop) {
+      Log.line("{name}, {wanted.row_totals.size} by {wanted.column_totals.size}: {stop}")
+      count += 1
+    }
   }
 
-  true
+  count
 }
 
 fn slow_tables(row_count: Size, column_count: Size, layouts: [Layout]) -> Int {
@@ -95,12 +116,14 @@ fn slow_tables(row_count: Size, column_count: Size, layouts: [Layout]) -> Int {
     for weights in Weights.all {
       for units in Units.all {
         kind = Kind { layout, weights, units }
-        tall = request(kind, row_count, column_count)
-        for wanted in [tall, turned(tall)] {
-          if not keeps_pace(kind, wanted, limit) { count += 1 }
-        }
+        count += count_slow("{kind}", request(kind, row_count, column_count), limit)
       }
     }
+  }
+
+  for (bits, has_large_counts) in [(30, false), (46, false), (61, false), (30, true), (48, true)] {
+    tall = near_ties(bits, has_large_counts, row_count, column_count)
+    count += count_slow("near ties of {bits} bits, large counts {has_large_counts}", tall, limit)
   }
 
   count
