@@ -69,6 +69,29 @@ test "a thousand such races at once are decided in good time" {
   expect not found.has_ties()
 }
 
+test "a race around a ring goes to the winner, however close it is" {
+  // Of the first 2^k numbers, those with an odd count of 1 bits have the same sum as the others,
+  // and the same sums of squares and of all powers below the kth (Prouhet). Added to a large n,
+  // they have the larger product, but only by about one part in n^k.
+  size = 1 << each(1..7)
+  n = Int.max_value() - 2 * size
+  offsets = List.filled_by(2 * size, offset => offset)
+  (winners, losers) = (offsets.filter(has_odd_bits), offsets.filter(it => not has_odd_bits(it)))
+  shift = each(0, 1)
+
+  var weights = List.filled(size, List.filled(size, 0))
+  for row in 0..size {
+    weights[row][(row + shift) % size] = n + winners[row]
+    weights[row][(row + 1 - shift) % size] = n + losers[row]
+  }
+
+  found = solve(square(weights, 1))
+  for row, counts in found.counts { expect counts[(row + shift) % size] == 1 }
+  expect not found.has_ties()
+}
+
+fn has_odd_bits(number: Int) -> Bool { u64(number).count_ones() % 2 == 1 }
+
 test "a table with nothing in it has an answer" {
   expect solve(square([], 0)).counts == []
   expect solve(square([[0, 0], [0, 7]], 0)).counts == [[0, 0], [0, 0]]

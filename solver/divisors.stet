@@ -3,28 +3,57 @@
 
 import graph { Components, Graph }
 import ../model/fraction { Fraction }
+import ./close_up
 import ./decimals
 import ./draft { Cell, Draft, Step }
 import ./exact { Solution }
 import ./logarithm
 import ./scaling
+import ./transfer
 
 // More rounds than this hardly shorten the divisors.
 const centering_rounds = 4
 
+// This is enough for most exact ties, and cheap to try where it isn't.
+const first_most_pushes = 8
+
 // The draft has to meet its totals.
 pub fn choose(take table: Draft) -> Solution {
-  loosen_chains(edit table)
-  for _ in 0..centering_rounds { scaling.scale_every_line(edit table) }
+  center(edit table)
   bring_columns_near_one(edit table)
+  var solution = made_exact(table)
 
   // A ring of cells that are all at half-way points is a tie, since a unit could move around it.
   // The lines that such rings join form a group, whose divisors can only move together. The groups
   // are in an order in which each is free to move, once those before it have.
-  var solution = Solution(table)
   groups = joined_by(solution.table, (cell, step) => solution.position(cell, step) is :at)
     .strongly_connected_components()
   for group in 0..groups.count { shorten(edit solution, groups, group) }
+  solution
+}
+
+fn center(edit table: Draft) {
+  loosen_chains(edit table)
+  for _ in 0..centering_rounds { scaling.scale_every_line(edit table) }
+}
+
+// Returns a solution in which every count is exactly the rounding of its quotient.
+//
+// If the divisors can't easily be corrected, some race was too close for the logarithms, and it's
+// run again in close-up. This ends, since each close-up sees smaller differences than the last, and
+// with the right counts no series of pushes passes a line twice.
+fn made_exact(take table: Draft) -> Solution {
+  var solution = Solution(table), bits = 0, most_pushes = first_most_pushes
+  while not solution.correct(most_pushes) {
+    bits += close_up.bits_per_step
+    most_pushes = min(2 * most_pushes, solution.divisors.size)
+
+    var magnified = close_up.of(solution, bits)
+    transfer.settle(edit magnified)
+    center(edit magnified)
+    close_up.apply(edit solution, magnified, bits)
+  }
+
   solution
 }
 

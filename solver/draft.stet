@@ -51,11 +51,10 @@ pub fn Cell.ends(self, step: Step) -> (Int, Int) {
 // Returns the logarithm of the product of divisors that makes the quotient `halves / 2`.
 fn Cell.product_at(self, halves: i128) -> i128 { @log_twice_weight - logarithm.of_int(halves) }
 
-fn Cell.double(edit self) {
-  if @count == 0 { return }
-
-  @count *= 2
-  (@lowest, @highest) = (@product_at(2 * @count + 1), @product_at(2 * @count - 1))
+fn Cell.set_count(edit self, count: i128) {
+  @count = count
+  @lowest = @product_at(2 * count + 1)
+  if count > 0 { @highest = @product_at(2 * count - 1) }
 }
 
 // `total` is in real units. `shortfall` is how many of the draft's units the line still lacks, and
@@ -113,10 +112,34 @@ pub fn Draft.refine(edit self) {
   }
 
   for index in 0..@cells.size {
-    @cells[index].double()
-    for step in Step.all {
-      while @room(@cells[index], step) is some(room) and room < 0 { @step(index, step) }
-    }
+    if @cells[index].count > 0 { @cells[index].set_count(2 * @cells[index].count) }
+    @round(index)
+  }
+}
+
+// A count, and the room between its quotient and the half-way point in one direction.
+pub data Placement { count: i128, step: Step, room: i128 }
+
+// Returns a draft of the same shape whose divisors are all 1, and whose cells act as if their
+// weights put them where `placement_of` says. A cell whose room is negative is rounded the other
+// way, which leaves its lines with a shortfall.
+pub fn Draft.with_cells_at(self, placement_of: fn(Cell) -> Placement) -> Draft {
+  var other = Draft { ..self, lines: @lines.map(line => Line { ..line, log_divisor: 0 }) }
+  for index, original in @cells {
+    Placement { count, step, room } = placement_of(original)
+    edit cell = other.cells[index]
+    cell.log_twice_weight = logarithm.of_int(2 * count + step.change) - step.change * room
+    cell.set_count(count)
+    other.round(index)
+  }
+
+  other
+}
+
+// Steps a cell until its count is the rounding of its quotient.
+inline fn Draft.round(edit self, index: Int) {
+  for step in Step.all {
+    while @room(@cells[index], step) is some(room) and room < 0 { @step(index, step) }
   }
 }
 

@@ -9,14 +9,14 @@ import ./logarithm
 // Each line's `log_divisor` is kept as the logarithm of its exact divisor.
 pub type Solution { pub readonly table: Draft, pub readonly divisors: List<Fraction> }
 
-// Returns a solution in which every count is exactly the rounding of its quotient. The draft has to
-// meet its totals.
+// The draft has to meet its totals. Until `correct` succeeds, a quotient can be past its half-way
+// point by as much as the logarithms can't see.
 pub fn Solution.new(take table: Draft) -> Solution {
   divisors = table.lines.map(line => logarithm.to_fraction(line.log_divisor))
-  var solution = Solution { table, divisors }
-  solution.correct()
-  solution
+  Solution { table, divisors }
 }
+
+pub fn Solution.step(edit self, cell: Int, step: Step) { @table.step(cell, step) }
 
 pub fn Solution.set_divisor(edit self, line: Int, take divisor: Fraction) {
   @table.lines[line].log_divisor = logarithm.of_fraction(divisor)
@@ -47,10 +47,13 @@ pub fn Solution.position(self, cell: Cell, step: Step) -> Position {
 }
 
 // Wherever a quotient is past its half-way point, this moves a divisor just enough to bring it
-// back, which may push others past theirs. That's the Bellman-Ford algorithm. If the pushing comes
-// back around, no divisors fit these counts, and a unit has to move around that ring of cells.
-fn Solution.correct(edit self) {
-  var pushed_by = List<Int?>.filled(@divisors.size, none)
+// back, which may push others past theirs. That's the Bellman-Ford algorithm. Returns true once
+// every count is exactly the rounding of its quotient.
+//
+// Each push makes a fraction longer, and if no divisors fit these counts the pushes go around a
+// ring forever. So it gives up at a series of more than `most_pushes`, each caused by the last.
+pub fn Solution.correct(edit self, most_pushes: Int) -> Bool {
+  var pushes = List.filled(@divisors.size, 0)
   var queue = Deque<Int>(), is_queued = List.filled(@divisors.size, true)
   for line in 0..@divisors.size { queue.push_back(line) }
 
@@ -60,39 +63,16 @@ fn Solution.correct(edit self) {
     for index in copy @table.lines[line].cells {
       cell = @table.cells[index]
       if @position(cell, step) is not :past { continue }
+      if pushes[line] == most_pushes { return false }
 
       other = cell.across(line)
-      if @pushes_between(other, line, pushed_by) is some(pushes) {
-        // These cells are all at or past a half-way point, so rounding them the other way is right.
-        @table.step(index, step)
-        for push in pushes {
-          @table.step(push.cell, @table.step_after(push.line, :rows).reversed())
-          pushed_by[push.line] = none
-        }
-
-        continue
-      }
-
       @set_divisor(other, half_way_product(cell, step).over(@divisors[line]))
-      pushed_by[other] = index
+      pushes[other] = pushes[line] + 1
       if not replace(edit is_queued[other], true) { queue.push_back(other) }
     }
   }
-}
 
-// A line whose divisor was last moved for the sake of this cell.
-type Push { line: Int, cell: Int }
-
-// Returns the pushes that led from one line to another, if any did.
-fn Solution.pushes_between(self, first: Int, last: Int, pushed_by: [Int?]) -> List<Push>? {
-  var pushes = List<Push>(), line = last
-  while line != first {
-    cell = try pushed_by[line]
-    pushes.push(Push { line, cell })
-    line = @table.cells[cell].across(line)
-  }
-
-  pushes
+  true
 }
 
 pub fn Solution.answer(self) -> Answer {

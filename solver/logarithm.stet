@@ -7,7 +7,7 @@
 import big { Integer, Nat }
 import ../model/fraction { Fraction }
 
-const point = 96
+pub const point = 96
 
 // The logarithm of 2.
 pub const one: i128 = 1 << point
