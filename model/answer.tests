@@ -50,6 +50,23 @@ test "an answer of the wrong shape is caught" {
   expect not right_answer().is_valid_for(Request { ..square, weights: [[3, 1]] })
 }
 
+test "negative counts don't pass, even if the weights are negative too" {
+  cells: List<List<Int>> = [[-1, 3], [3, -1]]
+  ones = List.filled(2, Fraction(1))
+  found = Answer {
+    counts: cells,
+    ties: [[none, none], [none, none]],
+    row_divisors: ones,
+    column_divisors: ones,
+  }
+
+  expect not found.is_valid_for(Request {
+    weights: cells,
+    row_totals: [2, 2],
+    column_totals: [2, 2],
+  })
+}
+
 // The weight is divided by 2/3 and by 6, which is to say by 4.
 fn passes(weight: Int, count: Int, tie: Tie?) -> Bool {
   check_cell(weight, Fraction(2, 3), Fraction(6), count, tie)
