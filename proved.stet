@@ -26,6 +26,13 @@ pub proof fn answers_are_allowed(request: Request, found: Answer) {
   claim is_allowed(request, found.counts)
 }
 
+// Nor does `is_valid_for` accept a negative count, whoever made the request and the answer.
+pub fn accepted_answers_are_allowed(request: Request, found: Answer) -> Bool {
+  claim if result { is_allowed(request, found.counts) }
+
+  found.is_valid_for(request)
+}
+
 // No tie is hidden. Whatever divisors another valid answer has, it only differs in a marked cell,
 // and then by one unit in the way that the mark says.
 pub proof fn only_marked_cells_differ(
