@@ -78,13 +78,14 @@ pub spec fn is_valid(request: Request, found: Answer) -> Bool {
   meets_totals(request, found.counts) and found.is_explained_by_divisors(request)
 }
 
-// Checks every total and every cell, in exact arithmetic. It accepts a marked half that no other
-// table could change, since someone else's divisors may leave one.
+// Checks every total and every cell, in exact arithmetic. No answer is valid for a malformed
+// request. It accepts a marked half that no other table could change, since someone else's divisors
+// may leave one.
 pub fn Answer.is_valid_for(self, request: Request) -> Bool {
-  claim result == (meets_totals(request, @counts) and @is_explained_by_divisors(request))
+  claim result == (request.is_well_formed() and is_valid(request, self))
 
   (row_count, column_count) = (request.row_totals.size, request.column_totals.size)
-  has_shape(request.weights, row_count, column_count)
+  request.mistake() is none
     and has_shape(@counts, row_count, column_count)
     and has_shape(@ties, row_count, column_count)
     and @row_divisors.size == row_count
