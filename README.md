@@ -39,25 +39,21 @@ Weights and totals can be any Ints from 0 up. Rows and columns are numbered from
 **Ties.** A marked cell is one that's different in another, equally valid table. Marked cells can only change together, in a way that keeps the totals. The same request always gets the same table, so if the law calls for lots, draw them yourself.
 
 ## How it works
-A maximum flow first decides whether the totals can be met. Rows and columns are then scaled in turn, and single units are transferred along chains to settle what remains. Large totals are solved coarsely first, and then refined. The search uses fixed-point logarithms, and its last step uses exact fractions, so no float ever decides a cell.
+A maximum flow first decides whether the totals can be met. Rows and columns are then scaled in turn, singly and in clusters, and single units are transferred along chains to settle what remains. Large totals are solved coarsely first, and then refined. The search uses fixed-point logarithms, and magnifies any race that's too close for them. Its last step uses exact fractions, so no float ever decides a cell.
 
 ## How long it takes
-A council's table takes about a millisecond. With weight in every cell, 100,000 by 2 takes about 3 seconds, and 1,000 by 1,000 takes from 3 to 30, as its totals grow.
+A council's table takes under a millisecond. With random weights, 100,000 by 2 takes from 1 to 6 seconds as its totals grow, and 1,000 by 1,000 takes from 3 to 30. Weights of wildly different sizes took the thin one to 30 seconds.
 
-**The limit is a table whose totals force many weighted cells to 0.** There the time grows with the square of the number of rows, and also with the number of columns and the digits in the totals. An example is two columns, where the even rows only have weight in column 0 and use up its total, and the odd rows have weight in both. slow/limits.stet times such tables, with weights up to a million:
+**The limit is a large square table that's full of forced zeros or near ties.** There the time grows faster than the number of cells. slow/limits.stet times such tables:
 
-| Table | Row totals up to | Time |
+| Table | Totals force many weighted cells to 0 | Every two rows nearly tie |
 |-|-|-|
-| 10,000 by 2 | 100 | 2 seconds |
-| 2,500 by 2 | a million | 8 seconds |
-| 5,000 by 2 | a million | 30 seconds |
-| 10,000 by 2 | a million | 2 minutes |
-| 2,500 by 2 | 10^15 | 26 seconds |
-| 2,500 by 20 | a million | 15 seconds |
-| 300 by 300 | a million | 3 seconds |
-| 1,000 by 1,000 | a million | 3 minutes |
+| 10,000 by 2 | half a second | |
+| 100,000 by 2 | 5 seconds | |
+| 300 by 300 | 2 seconds | 1 to 6 seconds |
+| 1,000 by 1,000 | 90 seconds | 90 seconds to 3 minutes |
 
-So with large totals, such a table takes minutes once it has several thousand rows, or a thousand each way. At that rate 100,000 by 2 would take hours. Its divisors can also run to thousands of digits. These are measurements, and no bound is proved. `solve` has no time limit of its own, so if strangers send the requests, limit their size or call it through `tasks.isolated`.
+The slowest table of a million cells that's been tried took 5 minutes. Divisors of such tables can also run to thousands of digits. These are measurements, and no bound is proved. `solve` has no time limit of its own, so if strangers send the requests, limit their size or call it through `tasks.isolated`.
 
 ## What's proved, checked and tested
 A valid answer is one that follows the first two rules below. The proofs cover the calls that return, and rely on the claims of the `big` package.
@@ -78,6 +74,7 @@ A valid answer is one that follows the first two rules below. The proofs cover t
 
 **Only tested.**
 - Every possible request gets an answer: the search ends, and passes its checks without a panic. This is tried on generated tables of many shapes, up to 24 by 24 with numbers up to the largest Int, on sparse ones up to 200 by 200, and on one of a million cells.
+- Long, thin tables of many kinds, with forced zeros or near ties, take at most 20 times as long as an ordinary table of their size (test/pace.stet).
 - A refusal names all the separate shortages on one side, in the fewest lines. Requests up to 7 by 7 are compared with a search of every set of lines.
 - Divisors are in their lowest terms, are decimals outside ties, and are short in ordinary tables. The middle column's is near 1.
 - `to_float()`, the arithmetic on Fractions, and the sentence that a Problem prints as.

@@ -1,4 +1,4 @@
-// Times the slow cases that README.md gives, which takes about ten minutes. Build it with
+// Times the slow cases that README.md gives, which takes about six minutes. Build it with
 // `stet build slow/limits.stet -o tmp/limits`, since `stet run` doesn't optimize.
 
 import apportion { Request }
@@ -20,21 +20,42 @@ fn staircase(rows: Size, columns: Size, most_total: Int) -> Request {
   Request { weights, row_totals, column_totals }
 }
 
-fn run(rows: Size, columns: Size, most_total: Int) {
-  wanted = staircase(rows, columns, most_total)
+// Each weight is about 2^bits, and grows a little along its row and its column, so that any two
+// rows nearly tie. The counts are either 0 and 1, or about as large as the weights.
+fn near_ties(size: Size, bits: Size, has_large_counts: Bool) -> Request {
+  halves = List.filled_by(size, row => List.filled_by(size, column => (1 << bits) + row + column))
+  totals = halves.map(row => if has_large_counts { row.sum() + 1 } else { 1 })
+  Request {
+    weights: halves.map(row => row.map(half => 2 * half + 3)),
+    row_totals: totals,
+    column_totals: totals,
+  }
+}
+
+fn run(name: Str, wanted: Request) {
   start = Clock.monotonic()
   answer = apportion.solve(wanted)
-  Log.line("{rows} by {columns}, with row totals up to {most_total}: {Clock.monotonic() - start}")
+  Console.print("{name}: {Clock.monotonic() - start}")
   if not answer.is_valid_for(wanted) { panic("the answer isn't valid") }
 }
 
+fn run_staircase(rows: Size, columns: Size, most_total: Int) {
+  name = "{rows} by {columns}, with row totals up to {most_total}"
+  run(name, staircase(rows, columns, most_total))
+}
+
 fn main() {
-  run(10_000, 2, 100)
-  run(2500, 2, 1_000_000)
-  run(5000, 2, 1_000_000)
-  run(10_000, 2, 1_000_000)
-  run(2500, 2, 1_000_000_000_000_000)
-  run(2500, 20, 1_000_000)
-  run(300, 300, 1_000_000)
-  run(1000, 1000, 1_000_000)
+  run_staircase(10_000, 2, 100)
+  run_staircase(2500, 2, 1_000_000)
+  run_staircase(5000, 2, 1_000_000)
+  run_staircase(10_000, 2, 1_000_000)
+  run_staircase(100_000, 2, 1_000_000)
+  run_staircase(2500, 2, 1_000_000_000_000_000)
+  run_staircase(2500, 20, 1_000_000)
+  run_staircase(300, 300, 1_000_000)
+  run_staircase(1000, 1000, 1_000_000)
+  for size in [300, 1000] {
+    run("{size} by {size} near ties, with totals of 1", near_ties(size, 29, false))
+    run("{size} by {size} near ties, with large totals", near_ties(size, 52, true))
+  }
 }
