@@ -29,14 +29,14 @@ Weights and totals can be any Ints from 0 up. Rows and columns are numbered from
 |-|-|
 | `solve(request)` | Returns an Answer, or fails with a Problem, which prints as a sentence. |
 | `answer.counts[row][column]` | The whole numbers. |
-| `answer.row_divisors`, `answer.column_divisors` | Exact Fractions, with a `numerator`, a `denominator` and `to_float()`. Each prints as a decimal, unless a tie needs one such as `2/3`. |
+| `answer.row_divisors`, `answer.column_divisors` | Exact Fractions, with a `numerator`, a `denominator` and `to_float()`. Each prints as a decimal, except that a row or column with a tie may have one such as `2/3`. Use `compare` and not `==` on a Fraction that you build or work out, since it isn't reduced. |
 | `answer.ties[row][column]` | `:rounded_up` or `:rounded_down` if the quotient ends in exactly one half, and otherwise none. |
 | `answer.has_ties()` | Whether any cell is marked. |
-| `answer.is_valid_for(request)` | Checks the totals, the rounding and the marks of any Answer, including one that you build from someone else's figures, with divisors such as `Fraction(9, 10)`. |
+| `answer.is_valid_for(request)` | Checks the totals, the rounding and the marks of any Answer, including one that you build from someone else's figures, with divisors such as `Fraction(9, 10)`. It's false for a malformed request. |
 | `:impossible(bottleneck)` | The zero weights rule out every table. The Bottleneck has the `rows` and `columns` at fault, which of them are the `short_side`, and how much is `needed` and `available`. |
 | `:malformed(mistake)` | The table has the wrong shape, a number is negative, or the row and column totals have different sums. |
 
-**Ties.** A marked cell is one that's different in another, equally valid table. Marked cells can only change together, in a way that keeps the totals. The same request always gets the same table, so if the law calls for lots, draw them yourself.
+**Ties.** In an answer from `solve`, a marked cell is one that's different in another, equally valid table. Marked cells can only change together, in a way that keeps the totals. The same request always gets the same table from one version of this package, so if the law calls for lots, draw them yourself.
 
 ## How it works
 A maximum flow first decides whether the totals can be met. Rows and columns are then scaled in turn, singly and in clusters, and single units are transferred along chains to settle what remains. Large totals are solved coarsely first, and then refined. The search uses fixed-point logarithms, and magnifies any race that's too close for them. Its last step uses exact fractions, so no float ever decides a cell.
@@ -69,7 +69,7 @@ A valid answer is one that follows the first two rules below. The proofs cover t
 
 **Proved outright.**
 - A request is refused as malformed exactly when it is, and the Mistake that it's given is true of it.
-- `is_valid_for` accepts exactly the valid answers. It doesn't ask whether their marked cells could really change.
+- `is_valid_for` accepts exactly the valid answers to requests that aren't malformed, so it never accepts a negative count, or a unit in a cell of zero weight. It doesn't ask whether their marked cells could really change.
 - A Fraction prints as its exact value, however many digits that takes. For the form `2/3`, it's checked on every call that reducing it loses nothing.
 
 **Only tested.**

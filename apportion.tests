@@ -13,7 +13,7 @@ test "an election is apportioned" {
   expect "{found.row_divisors} {found.column_divisors}" == "[220, 190, 180] [1.1, 1, 0.84]"
 }
 
-test "a divisor is a fraction only if a tie needs one" {
+test "a tie can need a divisor that isn't a decimal" {
   tied = solve(square([[1, 1], [1, 1]], 3))
   expect "{tied.row_divisors} {tied.column_divisors}" == "[2/3, 2/3] [1, 1]"
 }
