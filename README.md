@@ -74,7 +74,7 @@ A valid answer is one that follows the first two rules below. The proofs cover t
 
 **Only tested.**
 - Every possible request gets an answer: the search ends, and passes its checks without a panic. This is tried on generated tables of many shapes, up to 24 by 24 with numbers up to the largest Int, on sparse ones up to 200 by 200, and on one of a million cells.
-- Long, thin tables of many kinds, with forced zeros or near ties, take at most 20 times as long as an ordinary table of their size (test/pace.stet).
+- Long, thin tables of many kinds, with forced zeros or near ties, take at most 20 times as long as an ordinary table of their size (test/pace.stet and slow/long_pace.stet).
 - A refusal names all the separate shortages on one side, in the fewest lines. Requests up to 7 by 7 are compared with a search of every set of lines.
 - Divisors are in their lowest terms, are decimals outside ties, and are short in ordinary tables. The middle column's is near 1.
 - `to_float()`, the arithmetic on Fractions, and the sentence that a Problem prints as.

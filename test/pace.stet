@@ -10,7 +10,7 @@ import tasks
 const most_times_slower = 20
 
 // Each row has a column of its own, in turn.
-type Layout = full | staircase | alternating
+pub type Layout = full | staircase | alternating
 
 fn is_in_layout(layout: Layout, own: Int, column: Int) -> Bool {
   match layout {
@@ -109,7 +109,7 @@ fn count_slow(name: Str, tall: Request, limit: Duration) -> Int {
   count
 }
 
-fn slow_tables(row_count: Size, column_count: Size, layouts: [Layout]) -> Int {
+pub fn slow_tables(row_count: Size, column_count: Size, layouts: [Layout]) -> Int {
   limit = time_limit(row_count, column_count)
   var count = 0
   for layout in layouts {
@@ -130,7 +130,5 @@ fn slow_tables(row_count: Size, column_count: Size, layouts: [Layout]) -> Int {
 }
 
 fn main() -> u8 {
-  // With two columns, an alternating layout is a staircase.
-  count = slow_tables(16_000, 2, [:full, :staircase]) + slow_tables(4000, 4, Layout.all)
-  if count == 0 { 0 } else { 1 }
+  if slow_tables(4000, 4, Layout.all) == 0 { 0 } else { 1 }
 }

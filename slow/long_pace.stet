@@ -1,0 +1,9 @@
+// Runs test/pace.stet's tables at a length that shows milder growth, and takes too long for the
+// gate. Build it with `stet build slow/long_pace.stet -o tmp/long_pace`.
+
+import ../test/pace
+
+fn main() -> u8 {
+  // With two columns, an alternating layout is a staircase.
+  if pace.slow_tables(16_000, 2, [:full, :staircase]) == 0 { 0 } else { 1 }
+}
