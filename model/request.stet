@@ -1,7 +1,14 @@
 // What a caller asks for, and the mistakes that a request can have.
 
-// `weights[row][column]` is a cell's weight. Rows and columns are numbered from 0.
-pub data Request { weights: List<List<Int>>, row_totals: List<Int>, column_totals: List<Int> }
+// `weights[row][column]` is a cell's weight. Rows and columns are numbered from 0. `minimums` and
+// `maximums` have just the cells that are limited, by `(row, column)`.
+pub data Request {
+  weights: List<List<Int>>,
+  row_totals: List<Int>,
+  column_totals: List<Int>,
+  minimums: Map<(Int, Int), Int> = Map(),
+  maximums: Map<(Int, Int), Int> = Map(),
+}
 
 pub type Side = rows | columns
 
@@ -13,6 +20,10 @@ pub type Mistake =
   | negative_row_total(Int)
   | negative_column_total(Int)
   | totals_differ(i128, i128)
+  | limit_outside_table(Int, Int)
+  | negative_limit(Int, Int)
+  | minimum_above_maximum(Int, Int)
+  | minimum_without_weight(Int, Int)
 
 pub Mistake is Shown {
   fn text(self) -> Text {
@@ -24,6 +35,13 @@ pub Mistake is Shown {
       :negative_column_total(column) => "the total of column {column} is negative"
       :totals_differ(rows, columns) =>
         "the row totals add up to {rows}, but the column totals add up to {columns}"
+      :limit_outside_table(row, column) =>
+        "the limit in row {row}, column {column} is outside the table"
+      :negative_limit(row, column) => "a limit in row {row}, column {column} is negative"
+      :minimum_above_maximum(row, column) =>
+        "the minimum in row {row}, column {column} is above its maximum"
+      :minimum_without_weight(row, column) =>
+        "the minimum in row {row}, column {column} is above 0, but its weight is zero"
     }
   }
 }
@@ -41,6 +59,16 @@ pub spec fn Request.is_well_formed(self) -> Bool {
     and every total in @row_totals { total >= 0 }
     and every total in @column_totals { total >= 0 }
     and @row_totals.sum() == @column_totals.sum()
+    and every cell, maximum in @maximums { @has_cell(cell) and maximum >= 0 }
+    and every cell, minimum in @minimums {
+      @has_cell(cell)
+        and 0 <= minimum <= (@maximums.get(cell) else minimum)
+        and (minimum == 0 or @weights[cell.0][cell.1] > 0)
+    }
+}
+
+pub fn Request.has_cell(self, cell: (Int, Int)) -> Bool {
+  0 <= cell.0 < @row_totals.size and 0 <= cell.1 < @column_totals.size
 }
 
 // Whether what the mistake says of the request is true.
@@ -54,6 +82,17 @@ pub spec fn Request.has_mistake(self, mistake: Mistake) -> Bool {
     :negative_column_total(column) => is_negative_at(@column_totals, column)
     :totals_differ(rows, columns) =>
       rows == @row_totals.sum() and columns == @column_totals.sum() and rows != columns
+    :limit_outside_table(row, column) => (@minimums.has((row, column))
+        or @maximums.has((row, column)))
+      and not @has_cell((row, column))
+    :negative_limit(row, column) =>
+      (@minimums.get((row, column)) else 0) < 0 or (@maximums.get((row, column)) else 0) < 0
+    :minimum_above_maximum(row, column) => @minimums.get((row, column)) is some(minimum)
+      and @maximums.get((row, column)) is some(maximum)
+      and minimum > maximum
+    :minimum_without_weight(row, column) => (@minimums.get((row, column)) else 0) > 0
+      and 0 <= row < @weights.size
+      and @weights[row].get(column) == 0
   }
 }
 
@@ -78,6 +117,21 @@ pub fn Request.mistake(self) -> Mistake? {
   rows = wide_sum(@row_totals)
   columns = wide_sum(@column_totals)
   if rows != columns { return :totals_differ(rows, columns) }
+
+  for (row, column), maximum in @maximums {
+    if not @has_cell((row, column)) { return :limit_outside_table(row, column) }
+    if maximum < 0 { return :negative_limit(row, column) }
+  }
+
+  for (row, column), minimum in @minimums {
+    if not @has_cell((row, column)) { return :limit_outside_table(row, column) }
+    if minimum < 0 { return :negative_limit(row, column) }
+    if minimum > 0 and @weights[row][column] == 0 { return :minimum_without_weight(row, column) }
+    if @maximums.get((row, column)) is some(maximum) and minimum > maximum {
+      return :minimum_above_maximum(row, column)
+    }
+  }
+
   none
 }
 
