@@ -13,9 +13,12 @@ import ./solver/draft { Draft }
 import ./solver/feasibility
 import ./solver/transfer
 
+pub type Limits = request.Limits
+
 pub type Request = request.Request
 pub type Answer = answer.Answer
 pub type Tie = answer.Tie
+pub type Hold = answer.Hold
 pub type Fraction = fraction.Fraction
 pub type Mistake = request.Mistake
 pub type Bottleneck = bottleneck.Bottleneck

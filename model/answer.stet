@@ -2,23 +2,29 @@
 // depends on how the answer was found.
 
 import ./fraction { Fraction }
-import ./request { Request, wide_sum }
+import ./request { Limits, Request, wide_sum }
 
 // The way that a quotient which ends in exactly one half was rounded.
 pub type Tie = rounded_up | rounded_down
 
+// The way that a limit overruled a quotient which is a half or more beyond it.
+pub type Hold = raised | cut
+
 // `counts[row][column]` is the cell's weight, divided by `row_divisors[row]` and by
-// `column_divisors[column]`, and rounded to the nearest whole number. `ties[row][column]` is none
-// unless that quotient ends in exactly one half.
+// `column_divisors[column]`, rounded to the nearest whole number, and then raised to its minimum or
+// cut to its maximum. `ties[row][column]` is none unless that quotient ends in exactly one half,
+// and the limits allow both of its neighbors. `held` has just the cells that are held, by
+// `(row, column)`.
 pub data Answer {
   counts: List<List<Int>>,
   ties: List<List<Tie?>>,
   row_divisors: List<Fraction>,
   column_divisors: List<Fraction>,
+  held: Map<(Int, Int), Hold> = Map(),
 }
 
-// Whether any cell is marked, which for an answer from `solve` means that another table is as
-// valid.
+// Whether any cell is marked as tied, which for an answer from `solve` means that another table is
+// as valid.
 pub fn Answer.has_ties(self) -> Bool {
   claim result == any row in 0..@ties.size {
     any column in 0..@ties[row].size { @ties[row][column] is not none }
@@ -55,20 +61,46 @@ pub spec fn is_rounded(
     and (tie == :rounded_down) == (quotient == highest)
 }
 
+// Whether a cell is held at a limit, and marked so, exactly when its quotient is a half or more
+// beyond that limit, and is otherwise rounded.
+pub spec fn is_explained(
+  weight: Int,
+  row: Fraction,
+  column: Fraction,
+  limits: Limits,
+  count: Int,
+  tie: Tie?,
+  hold: Hold?,
+) -> Bool {
+  half = row.numerator.value() * column.numerator.value()
+  quotient = 2 * weight * (row.denominator.value() * column.denominator.value())
+
+  if quotient <= 2 * limits.minimum * half - half {
+    count == limits.minimum and tie is none and hold == :raised
+  } else if limits.maximum is some(maximum) and quotient >= 2 * maximum * half + half {
+    count == maximum and tie is none and hold == :cut
+  } else {
+    is_rounded(weight, row, column, count, tie) and hold is none
+  }
+}
+
 pub spec fn Answer.is_explained_by_divisors(self, request: Request) -> Bool {
   request.fits(request.weights)
     and request.fits(@counts)
     and request.fits(@ties)
     and @row_divisors.size == request.row_totals.size
     and @column_divisors.size == request.column_totals.size
+    and every cell, _ in @held { request.has_cell(cell) }
     and every row in 0..@row_divisors.size {
       every column in 0..@column_divisors.size {
-        is_rounded(
+        is_explained(
           request.weights[row][column],
           @row_divisors[row],
           @column_divisors[column],
+          request.limits_at(row, column),
           @counts[row][column],
           @ties[row][column],
+          @held.get((row, column)),
         )
       }
     }
@@ -79,8 +111,8 @@ pub spec fn is_valid(request: Request, found: Answer) -> Bool {
 }
 
 // Checks every total and every cell, in exact arithmetic. No answer is valid for a malformed
-// request. It accepts a marked half that no other table could change, since someone else's divisors
-// may leave one.
+// request. It accepts a marked half that no other table could change, or a marked hold that other
+// divisors would avoid, since someone else's divisors may leave one.
 pub fn Answer.is_valid_for(self, request: Request) -> Bool {
   claim result == (request.is_well_formed() and is_valid(request, self))
 
@@ -90,6 +122,7 @@ pub fn Answer.is_valid_for(self, request: Request) -> Bool {
     and has_shape(@ties, row_count, column_count)
     and @row_divisors.size == row_count
     and @column_divisors.size == column_count
+    and every cell, _ in @held { request.has_cell(cell) }
     and every row in 0..row_count { wide_sum(@counts[row]) == request.row_totals[row] }
     and every column in 0..column_count {
       wide_column_sum(@counts, column) == request.column_totals[column]
@@ -100,8 +133,10 @@ pub fn Answer.is_valid_for(self, request: Request) -> Bool {
           request.weights[row][column],
           @row_divisors[row],
           @column_divisors[column],
+          request.limits_at(row, column),
           @counts[row][column],
           @ties[row][column],
+          @held.get((row, column)),
         )
       }
     }
@@ -119,18 +154,31 @@ fn wide_column_sum(counts: [List<Int>], column: Int) -> i128 {
   sum
 }
 
-fn check_cell(weight: Int, row: Fraction, column: Fraction, count: Int, tie: Tie?) -> Bool {
-  claim result == is_rounded(weight, row, column, count, tie)
+fn check_cell(
+  weight: Int,
+  row: Fraction,
+  column: Fraction,
+  limits: Limits,
+  count: Int,
+  tie: Tie?,
+  hold: Hold?,
+) -> Bool {
+  proved require limits.allow(limits.minimum), weight != 0 or limits.minimum == 0
+  claim result == is_explained(weight, row, column, limits, count, tie, hold)
 
-  if weight == 0 { return count == 0 and tie is none }
+  if weight == 0 { return count == 0 and tie is none and hold is none }
+  if not limits.allow(count) { return false }
 
   // Over a common denominator, the quotient is `excess / (2 * half)` more than the count.
   half = row.numerator.mul(column.numerator).to_integer()
   quotient = row.denominator.mul(column.denominator).to_integer().mul_int(weight)
   excess = quotient.sub(half.mul_int(count)).mul_int(2)
-  match tie {
-    none => excess.magnitude.compare(half.magnitude) < 0
-    some(:rounded_down) => excess.compare(half) == 0
-    some(:rounded_up) => excess.neg().compare(half) == 0
+  match (tie, hold) {
+    (none, none) => excess.magnitude.compare(half.magnitude) < 0
+    (some(:rounded_down), none) => limits.maximum != count and excess.compare(half) == 0
+    (some(:rounded_up), none) => limits.minimum != count and excess.neg().compare(half) == 0
+    (none, some(:cut)) => limits.maximum == count and excess.compare(half) >= 0
+    (none, some(:raised)) => limits.minimum == count and excess.neg().compare(half) >= 0
+    (some(_), some(_)) => false
   }
 }

@@ -69,7 +69,7 @@ test "negative counts don't pass, even if the weights are negative too" {
 
 // The weight is divided by 2/3 and by 6, which is to say by 4.
 fn passes(weight: Int, count: Int, tie: Tie?) -> Bool {
-  check_cell(weight, Fraction(2, 3), Fraction(6), count, tie)
+  check_cell(weight, Fraction(2, 3), Fraction(6), Limits {}, count, tie, none)
 }
 
 test passes {
@@ -82,4 +82,44 @@ test passes {
   6, 2, none          => false
   0, 0, none          => true
   0, 1, none          => false
+}
+
+// The weight is divided by 4 here too, and the cell has to get 2 or 3.
+fn passes_with_limits(weight: Int, count: Int, tie: Tie?, hold: Hold?) -> Bool {
+  limits = Limits { minimum: 2, maximum: 3 }
+  check_cell(weight, Fraction(2, 3), Fraction(6), limits, count, tie, hold)
+}
+
+test "each quotient has just the counts and marks that its limits leave it" {
+  (weight, count) = (each(1..20), each(0..6))
+  tie: Tie? = each(none, :rounded_up, :rounded_down)
+  hold: Hold? = each(none, :raised, :cut)
+  expect passes_with_limits(weight, count, tie, hold) == match (count, tie, hold) {
+    (2, none, some(:raised)) => weight <= 6
+    (2, none, none) => 6 < weight < 10
+    (2, some(:rounded_down), none) | (3, some(:rounded_up), none) => weight == 10
+    (3, none, none) => 10 < weight < 14
+    (3, none, some(:cut)) => weight >= 14
+    else => false
+  }
+}
+
+test "a half at a limit is held, and not tied" {
+  limited = Request { ..square, minimums: Map.of_pairs([((0, 0), 2)]) }
+  var found = Answer { ..right_answer(), held: Map.of_pairs([((0, 0), Hold.raised)]) }
+  expect not right_answer().is_valid_for(limited)
+  expect not found.is_valid_for(limited)
+
+  found.ties[0][0] = none
+  expect found.is_valid_for(limited)
+  expect not found.is_valid_for(square)
+}
+
+test "a held mark is caught on a zero weight, or outside the table" {
+  limited = Request { ..square, maximums: Map.of_pairs([((1, 0), 0)]) }
+  var found = right_answer()
+  expect found.is_valid_for(limited)
+
+  found.held[each((1, 0), (2, 0), (0, 2), (-1, 0), (0, -1))] = each(Hold.all)
+  expect not found.is_valid_for(limited)
 }

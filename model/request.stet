@@ -10,6 +10,15 @@ pub data Request {
   maximums: Map<(Int, Int), Int> = Map(),
 }
 
+// A cell that was given no minimum has one of 0.
+pub data Limits { minimum: Int = 0, maximum: Int? = none }
+
+pub fn Limits.allow(self, count: Int) -> Bool { @minimum <= count <= (@maximum else count) }
+
+pub fn Request.limits_at(self, row: Int, column: Int) -> Limits {
+  Limits { minimum: @minimums.get((row, column)) else 0, maximum: @maximums.get((row, column)) }
+}
+
 pub type Side = rows | columns
 
 // Why a request makes no sense, wherever its zero weights are.
