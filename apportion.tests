@@ -110,6 +110,7 @@ test "an impossible request is refused with its reason" {
     short_side: :rows,
     rows: [0],
     columns: [0],
+    cells: [],
     needed: 3,
     available: 2,
   })

@@ -1,20 +1,28 @@
-// The rows and columns that make a request impossible, and the check that they really do.
+// The rows, columns and limits that make a request impossible, and the check that they really do.
 
 import ./request { Request, Side }
 
-// If `short_side` is `:rows`, then `rows` have no weight outside `columns`, and their totals add up
-// to `needed`, which is more than the `available` that those columns' totals add up to. If it's
-// `:columns`, the two change places. Both lists are in ascending order.
+// If `short_side` is `:rows`, then `needed` is the totals of `rows`, plus the minimums of other
+// rows' cells in `columns`. That's more than is `available`, which is the totals of `columns`, plus
+// the maximums of those rows' weighted cells in other columns, each of which has one. If it's
+// `:columns`, the two change places. `cells` has the `(row, column)` of each of those maximums, and
+// of each of those minimums that's above 0. All three lists are in ascending order.
 pub data Bottleneck {
   short_side: Side,
   rows: List<Int>,
   columns: List<Int>,
+  cells: List<(Int, Int)> = [],
   needed: i128,
   available: i128,
 }
 
 pub Bottleneck is Shown {
   fn text(self) -> Text {
+    if not @cells.is_empty() {
+      (needs, has) = (@sum_in_words(:minimums), @sum_in_words(:maximums))
+      return "the limits can't be kept: {needs} {@needed}, but {has} only {@available}"
+    }
+
     (rows, columns) = (named("row", @rows), named("column", @columns))
     (short, others) = if @short_side is :rows { (rows, columns) } else { (columns, rows) }
     if @rows.is_empty() or @columns.is_empty() {
@@ -23,6 +31,27 @@ pub Bottleneck is Shown {
 
     "{short} must get {@needed}, but only {others} can give any, and only {@available}"
   }
+}
+
+table Bound | words: Str {
+  minimums  | "the minimums"
+  maximums  | "the weighted cells' maximums"
+}
+
+// Says what goes into the sum that counts these limits, as in "the total of row 0 is".
+fn Bottleneck.sum_in_words(self, bound: Bound) -> Text {
+  is_of_rows = (@short_side is :rows) == (bound is :minimums)
+  (rows, columns) = (named("row", @rows), named("column", @columns))
+  (lines, own, across) = if is_of_rows { (@rows, rows, columns) } else { (@columns, columns, rows) }
+  if lines.is_empty() { return "{bound.words} in {across} add up to" }
+
+  totals = if lines.size == 1 { "the total of {own}" } else { "the totals of {own}" }
+  in_totals = Set.of(lines)
+  if @cells.any(((row, column)) => not in_totals.has(if is_of_rows { row } else { column })) {
+    return "{totals} and {bound.words} in the rest of {across} add up to"
+  }
+
+  if lines.size == 1 { "{totals} is" } else { "{totals} add up to" }
 }
 
 fn named(noun: Str, lines: [Int]) -> Text {
@@ -41,18 +70,49 @@ pub spec fn Bottleneck.is_real(self, request: Request) -> Bool {
 
   are_ascending_lines(@rows, request.row_totals.size)
     and are_ascending_lines(@columns, request.column_totals.size)
-    and @needed == needed
-    and @available == available
-    and needed > available
+    and @needed
+      == needed + sum_of_cells(request, (row, column) => @minimum_at(request, row, column))
+    and @available
+      == available + sum_of_cells(request, (row, column) => @maximum_at(request, row, column))
+    and @needed > @available
     and request.fits(request.weights)
+    and every cell in @cells { request.has_cell(cell) }
+    and every at in 1..@cells.size { @cells[at - 1] < @cells[at] }
     and every row in 0..request.row_totals.size {
       every column in 0..request.column_totals.size {
-        request.weights[row][column] == 0 or match @short_side {
-          :rows => not @rows.has(row) or @columns.has(column)
-          :columns => not @columns.has(column) or @rows.has(row)
-        }
+        is_outlet = @is_outlet(request, row, column)
+        (not is_outlet or request.maximums.has((row, column)))
+          and @cells.has((row, column)) == (is_outlet or @minimum_at(request, row, column) > 0)
       }
     }
+}
+
+// Whether a short line has weight in this cell, outside the lines that are named on the other side.
+pub spec fn Bottleneck.is_outlet(self, request: Request, row: Int, column: Int) -> Bool {
+  0 <= row < request.weights.size and request.weights[row].get(column) != 0 and match @short_side {
+    :rows => @rows.has(row) and not @columns.has(column)
+    :columns => @columns.has(column) and not @rows.has(row)
+  }
+}
+
+// What a cell adds to `available`.
+pub spec fn Bottleneck.maximum_at(self, request: Request, row: Int, column: Int) -> Int {
+  if @is_outlet(request, row, column) { request.maximums.get((row, column)) else 0 } else { 0 }
+}
+
+// What a cell adds to `needed`.
+pub spec fn Bottleneck.minimum_at(self, request: Request, row: Int, column: Int) -> Int {
+  is_rival = match @short_side {
+    :rows => @columns.has(column) and not @rows.has(row)
+    :columns => @rows.has(row) and not @columns.has(column)
+  }
+
+  if is_rival { request.minimums.get((row, column)) else 0 } else { 0 }
+}
+
+pub spec fn sum_of_cells(request: Request, amount: fn(Int, Int) -> Int) -> Int {
+  range_list(0, request.row_totals.size)
+    .sum(row => range_list(0, request.column_totals.size).sum(column => amount(row, column)))
 }
 
 // Whether the lines are all in the table, in ascending order, with none named twice.
@@ -73,44 +133,32 @@ pub fn Bottleneck.of(
   has_column: [Bool],
 ) -> Bottleneck? {
   require has_row.size == request.row_totals.size, has_column.size == request.column_totals.size
-  proved require request.fits(request.weights)
+  proved require request.is_well_formed()
   claim if result is some(bottleneck) { bottleneck.is_real(request) }
-
-  if not is_closed(request.weights, short_side, has_row, has_column) { return none }
 
   (rows, for_rows) = marked(has_row, request.row_totals)
   (columns, for_columns) = marked(has_column, request.column_totals)
-  (needed, available) = if short_side is :rows {
-    (for_rows, for_columns)
-  } else {
-    (for_columns, for_rows)
-  }
+  var needed = if short_side is :rows { for_rows } else { for_columns }
+  var available = if short_side is :rows { for_columns } else { for_rows }
+  var cells = List<(Int, Int)>()
+  for row, weights in request.weights {
+    for column, weight in weights {
+      if weight == 0 or has_row[row] == has_column[column] { continue }
 
-  if needed <= available { return none }
-  Bottleneck { short_side, rows, columns, needed, available }
-}
-
-// Whether the marked lines of the short side only have weight in the marked lines of the other.
-fn is_closed(weights: [List<Int>], short_side: Side, has_row: [Bool], has_column: [Bool]) -> Bool {
-  proved require weights.size == has_row.size, every row in weights { row.size == has_column.size }
-  claim if result {
-    every row in 0..has_row.size {
-      every column in 0..has_column.size {
-        weights[row][column] == 0 or not leads_out(short_side, has_row[row], has_column[column])
+      limits = request.limits_at(row, column)
+      is_in_short_line = if short_side is :rows { has_row[row] } else { has_column[column] }
+      if is_in_short_line {
+        available += try limits.maximum
+        cells.push((row, column))
+      } else if limits.minimum > 0 {
+        needed += limits.minimum
+        cells.push((row, column))
       }
     }
   }
 
-  every row in 0..has_row.size {
-    every column in 0..has_column.size {
-      weights[row][column] == 0 or not leads_out(short_side, has_row[row], has_column[column])
-    }
-  }
-}
-
-// Whether a cell is in a marked line of the short side, and an unmarked line of the other.
-fn leads_out(short_side: Side, has_row: Bool, has_column: Bool) -> Bool {
-  if short_side is :rows { has_row and not has_column } else { has_column and not has_row }
+  if needed <= available { return none }
+  Bottleneck { short_side, rows, columns, cells, needed, available }
 }
 
 // Returns the marked lines, and the sum of their totals.

@@ -1,7 +1,8 @@
-// Decides whether any table at all meets a request's totals without using a cell of zero weight.
+// Decides whether any table at all keeps a request's totals and limits without using a cell of zero
+// weight.
 
 import ../model/bottleneck { Bottleneck }
-import ../model/request { Request, Side }
+import ../model/request { Limits, Request, Side }
 import ./flow { Route }
 
 // Returns what makes a request impossible, or none if it's possible.
@@ -19,22 +20,27 @@ pub fn find_bottleneck(request: Request) -> Bottleneck? {
 fn line_count(bottleneck: Bottleneck) -> Int { bottleneck.rows.size + bottleneck.columns.size }
 
 // Sends the totals of one side through the cells to the other, and sees where any are left over.
+// Each cell gets its minimum first, which can leave a line with too much.
 fn find_short_lines(request: Request, side: Side) -> Bottleneck? {
   proved require request.is_well_formed()
 
   row_count = request.row_totals.size
+  sign = if side is :rows { 1 } else { -1 }
+  var supplies = request.row_totals.map(total => i128(sign * total))
+    + request.column_totals.map(total => i128(-sign * total))
   var routes = List<Route>()
   for row, weights in request.weights {
     for column, weight in weights {
       if weight == 0 { continue }
+
       (from, to) = if side is :rows { (row, row_count + column) } else { (row_count + column, row) }
-      routes.push(Route { from, to, capacity: Int.max_value() })
+      Limits { minimum, maximum } = request.limits_at(row, column)
+      supplies[from] -= minimum
+      supplies[to] += minimum
+      routes.push(Route { from, to, capacity: (maximum else Int.max_value()) - minimum })
     }
   }
 
-  sign = if side is :rows { 1 } else { -1 }
-  supplies = request.row_totals.map(total => sign * total)
-    + request.column_totals.map(total => -sign * total)
   is_reached = flow.send(supplies, routes).is_reached
   if not is_reached.has(true) { return none }
 

@@ -39,3 +39,16 @@ test "a shortfall of one is found among the largest totals" {
   expect reason([[1, 0], [1, 1]], [most, most - 1], [most - 1, most])
     == "row 0 must get {most}, but only column 0 can give any, and only {most - 1}"
 }
+
+test "minimums may add up to more than an Int holds" {
+  most = Int.max_value()
+  request = Request {
+    weights: [[1, 1, 1]],
+    row_totals: [most],
+    column_totals: [most, 0, 0],
+    minimums: Map.of([0, 1, 2], column => ((0, column), most)),
+  }
+
+  expect find_bottleneck(request) is some(found)
+    and (found.needed, found.available) == (3 * i128(most), i128(most))
+}

@@ -9,7 +9,7 @@ pub data Flow { amounts: List<Int>, is_reached: List<Bool> }
 
 // Sends as much as it can from the nodes whose supply is positive to those whose supply is
 // negative. Returns the amount on each route.
-pub fn send(take supplies: List<Int>, routes: [Route]) -> Flow {
+pub fn send(take supplies: List<i128>, routes: [Route]) -> Flow {
   var network = Network.new(supplies, routes)
   while network.find_depths() {
     for node in 0..network.supplies.size { network.drain(node) }
@@ -27,9 +27,9 @@ type Arc { to: Int, room: Int }
 // The arcs before `next` are known to lead nowhere at the current depths.
 type Node { arcs: List<Int> = [], depth: Int? = none, next: Int = 0 }
 
-type Network { supplies: List<Int>, nodes: List<Node>, arcs: List<Arc> }
+type Network { supplies: List<i128>, nodes: List<Node>, arcs: List<Arc> }
 
-fn Network.new(take supplies: List<Int>, routes: [Route]) -> Network {
+fn Network.new(take supplies: List<i128>, routes: [Route]) -> Network {
   var nodes = List.filled(supplies.size, Node {}), arcs = List<Arc>()
   for route in routes {
     nodes[route.from].arcs.push(arcs.size)
@@ -99,7 +99,7 @@ fn Network.send_along(edit self, path: [Int], start: Int, end: Int) {
   @supplies[start] -= amount
   @supplies[end] += amount
   for arc in path {
-    @arcs[arc].room -= amount
-    @arcs[arc ^ 1].room += amount
+    @arcs[arc].room -= Int(amount)
+    @arcs[arc ^ 1].room += Int(amount)
   }
 }

@@ -15,7 +15,7 @@ test "an amount can be any Int" {
 // A flow is the largest if the routes out of the reached nodes are full, and those into them empty.
 test "nothing more could be sent" (supplies: [Supply; 6], links: List<(Place, Place, Capacity)>) {
   routes = links.map(((from, to, capacity)) => Route { from, to, capacity })
-  flow = send(supplies.map(supply => Int(supply)), routes)
+  flow = send(supplies.map(supply => i128(supply)), routes)
 
   var left = supplies.map(supply => Int(supply))
   for index, route in routes {

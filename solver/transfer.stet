@@ -125,7 +125,7 @@ fn transfer(edit table: Draft) {
     }
   }
 
-  supplies = List.filled_by(table.lines.size, line => Int(table.supply(line, :rows)))
+  supplies = List.filled_by(table.lines.size, line => table.supply(line, :rows))
   for route, amount in flow.send(supplies, routes).amounts {
     (index, step) = moves[route]
     if amount > 0 { table.step(index, step) }
