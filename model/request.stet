@@ -15,6 +15,8 @@ pub data Limits { minimum: Int = 0, maximum: Int? = none }
 
 pub fn Limits.allow(self, count: Int) -> Bool { @minimum <= count <= (@maximum else count) }
 
+pub fn Request.has_limits(self) -> Bool { not (@minimums.is_empty() and @maximums.is_empty()) }
+
 pub fn Request.limits_at(self, row: Int, column: Int) -> Limits {
   Limits { minimum: @minimums.get((row, column)) else 0, maximum: @maximums.get((row, column)) }
 }

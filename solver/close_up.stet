@@ -24,8 +24,8 @@ const most_room = logarithm.one / 4
 // Returns the close-up, which has to be settled before it's applied.
 pub fn of(solution: Solution, bits: Size) -> Draft {
   solution.table.with_cells_at(cell => {
-    above = solution.table.room(cell, :up) else panic("a count can always go up")
-    below = solution.table.room(cell, :down) else above
+    above = solution.table.room(cell, :up) else i128.max_value()
+    below = solution.table.room(cell, :down) else i128.max_value()
     step: Step = if below < above { :down } else { :up }
     is_close = min(above, below) <= logarithm.one >> bits_per_step
     room = if is_close { magnified_log(solution.room(cell, step), bits) } else { most_room }

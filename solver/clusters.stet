@@ -2,7 +2,7 @@
 //
 // The slightest change to a quotient changes a large count, so the two lines of a full cell hold
 // each other's divisors in place. Lines that are joined by such cells can hardly move one at a
-// time, however far they are from their totals as a whole.
+// time, however far they are from their totals as a whole. A cell at a limit can let them go.
 
 import graph { Components, Graph }
 import ./draft { Draft }
@@ -13,12 +13,12 @@ pub fn single_lines(table: Draft) -> Components {
 }
 
 // Joins each cluster to the one that it shares its fullest cell with, as in Borůvka's algorithm.
-// Returns none if no two clusters share a unit.
+// Returns none if no two clusters share a cell that could both gain and lose a unit.
 pub fn merged(table: Draft, clusters: Components) -> Components? {
   var fullest = List<Int?>.filled(clusters.count, none)
   for index, cell in table.cells {
     ends = [clusters.labels[cell.row], clusters.labels[cell.column]]
-    if ends[0] == ends[1] { continue }
+    if ends[0] == ends[1] or cell.is_at_limit(:up) or cell.is_at_limit(:down) { continue }
 
     for cluster in ends {
       to_beat = fullest[cluster].map(rival => table.cells[rival].count) else 0

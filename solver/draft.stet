@@ -1,20 +1,22 @@
 // A table on its way to being an answer. Every cell is always the rounding of its quotient, as far
-// as logarithms can tell, but the totals may not be met yet.
+// as logarithms can tell, or else held at a limit, but the totals may not be met yet.
 //
 // Rows and columns are both called lines, and are numbered together, with the rows first. Cells of
 // zero weight are left out, so nothing can ever be given to one.
 //
 // Large totals can't be dealt out one at a time. So a draft starts with a unit that stands for
 // 2^coarseness real ones, and rounds the totals down to match. It's then refined, a bit at a time.
+// Minimums are rounded down and maximums up, so that a coarse draft has all the room of a real one.
 
-import ../model/request { Request, Side, wide_sum }
+import ../model/request { Limits, Request, Side, wide_sum }
 import ./logarithm
 
 // Dealing out this many units costs about as much as refining once.
 const most_units_per_cell = 4
 
 // Weights and counts have at most about 64 bits. So a cell whose divisors multiply to 2^128 or more
-// holds nothing and is far from holding anything, and no cell's multiply to 2^-128 or less.
+// is far below its minimum, and one whose divisors multiply to 2^-128 or less is far above its
+// maximum.
 const widest_gap = 128 * logarithm.one
 
 pub table Step | change: Int {
@@ -28,14 +30,18 @@ pub fn Step.reversed(self) -> Step {
 
 // The count is right while the logarithms of the two divisors add up to a number from `lowest` to
 // `highest`. A count of 0 has no `highest`, and that field isn't used.
+// `can_gain` and `can_lose` are false at a limit. The fields that `room` reads come first, since a
+// search spends most of its time waiting for them.
 pub type Cell {
   pub readonly row: Int,
   pub readonly column: Int,
+  can_gain: Bool = true,
+  can_lose: Bool = false,
+  lowest: i128,
+  highest: i128,
   pub readonly weight: Int,
   pub readonly count: i128,
   log_twice_weight: i128,
-  lowest: i128,
-  highest: i128,
 }
 
 // Returns the cell's other line.
@@ -46,6 +52,10 @@ pub fn Cell.across(self, line: Int) -> Int {
 // Returns the two lines in the order that a chain passes them, if it adds units after rows.
 pub fn Cell.ends(self, step: Step) -> (Int, Int) {
   if step is :up { (@row, @column) } else { (@column, @row) }
+}
+
+pub inline fn Cell.is_at_limit(self, step: Step) -> Bool {
+  not (if step is :up { @can_gain } else { @can_lose })
 }
 
 // Returns the logarithm of the product of divisors that makes the quotient `halves / 2`.
@@ -61,14 +71,21 @@ fn Cell.set_count(edit self, count: i128) {
 // is negative if it has too many.
 pub data Line { cells: List<Int> = [], total: Int, shortfall: i128, log_divisor: i128 = 0 }
 
-pub data Draft { row_count: Size, coarseness: Int, lines: List<Line>, cells: List<Cell> }
+// `limits` has each cell's, in real units. It's empty if the request has none.
+pub data Draft {
+  row_count: Size,
+  coarseness: Int,
+  lines: List<Line>,
+  cells: List<Cell>,
+  limits: List<Limits>,
+}
 
-// Returns a draft whose counts are all 0, and whose totals are quick to deal out.
+// Returns a draft whose counts are all at their minimums, and whose totals are quick to deal out.
 pub fn Draft.new(request: Request) -> Draft {
   row_count = request.row_totals.size
   var lines =
     (request.row_totals + request.column_totals).map(total => Line { total, shortfall: total })
-  var cells = List<Cell>()
+  var cells = List<Cell>(), limits = List<Limits>()
   for row, weights in request.weights {
     for index, weight in weights {
       if weight == 0 { continue }
@@ -77,6 +94,7 @@ pub fn Draft.new(request: Request) -> Draft {
       lines[row].cells.push(cells.size)
       lines[column].cells.push(cells.size)
       log = logarithm.of_int(2 * i128(weight))
+      if request.has_limits() { limits.push(request.limits_at(row, index)) }
       cells.push(Cell {
         row,
         column,
@@ -92,13 +110,36 @@ pub fn Draft.new(request: Request) -> Draft {
   }
 
   var coarseness = 0, units = wide_sum(request.row_totals)
+  for limit in limits { units -= limit.minimum }
   while units > most_units_per_cell * cells.size {
     coarseness += 1
     units >>= 1
   }
 
   for edit line in lines { line.shortfall >>= coarseness }
-  Draft { row_count, coarseness, lines, cells }
+  var table = Draft { row_count, coarseness, lines, cells, limits }
+  for index in 0..table.limits.size { table.keep_limits(index) }
+  table
+}
+
+// Brings a cell inside its limits, and notes whether it's at either.
+inline fn Draft.keep_limits(edit self, index: Int) {
+  edit cell = @cells[index]
+  Limits { minimum, maximum } = @limits.get(index) else {
+    cell.can_lose = cell.count > 0
+    return
+  }
+
+  least = i128(minimum >> @coarseness)
+  most = maximum.map(limit => i128(-(-limit >> @coarseness))) else i128.max_value()
+  change = cell.count.clamp(least, most) - cell.count
+  if change != 0 {
+    cell.set_count(cell.count + change)
+    @lines[cell.row].shortfall -= change
+    @lines[cell.column].shortfall -= change
+  }
+
+  (cell.can_gain, cell.can_lose) = (cell.count < most, cell.count > least)
 }
 
 // Halves the unit, which doubles every quotient.
@@ -113,6 +154,7 @@ pub fn Draft.refine(edit self) {
 
   for index in 0..@cells.size {
     if @cells[index].count > 0 { @cells[index].set_count(2 * @cells[index].count) }
+    @keep_limits(index)
     @round(index)
   }
 }
@@ -122,11 +164,17 @@ pub data Placement { count: i128, step: Step, room: i128 }
 
 // Returns a draft of the same shape whose divisors are all 1, and whose cells act as if their
 // weights put them where `placement_of` says. A cell whose room is negative is rounded the other
-// way, which leaves its lines with a shortfall.
+// way, which leaves its lines with a shortfall. A count may be lowered, and its limits go with it.
 pub fn Draft.with_cells_at(self, placement_of: fn(Cell) -> Placement) -> Draft {
   var other = Draft { ..self, lines: @lines.map(line => Line { ..line, log_divisor: 0 }) }
   for index, original in @cells {
     Placement { count, step, room } = placement_of(original)
+    if edit other.limits.get(index) is some(limits) {
+      dropped = Int(original.count - count)
+      limits.minimum = max(limits.minimum - dropped, 0)
+      limits.maximum = limits.maximum.map(maximum => maximum - dropped)
+    }
+
     edit cell = other.cells[index]
     cell.log_twice_weight = logarithm.of_int(2 * count + step.change) - step.change * room
     cell.set_count(count)
@@ -136,7 +184,7 @@ pub fn Draft.with_cells_at(self, placement_of: fn(Cell) -> Placement) -> Draft {
   other
 }
 
-// Steps a cell until its count is the rounding of its quotient.
+// Steps a cell until its count is the rounding of its quotient, or it reaches a limit.
 inline fn Draft.round(edit self, index: Int) {
   for step in Step.all {
     while @room(@cells[index], step) is some(room) and room < 0 { @step(index, step) }
@@ -189,14 +237,21 @@ pub fn Draft.imbalance(self) -> i128 {
   sum
 }
 
-// Returns the logarithm of the factor that would take a cell's quotient to the next half-way point
-// above or below it. There's none below a count of 0.
+// Returns the logarithm of the factor that would let a cell take a step, or none if it's at a
+// limit.
 pub inline fn Draft.room(self, cell: Cell, step: Step) -> i128? {
+  if cell.is_at_limit(step) { none } else { @distance(cell, step) }
+}
+
+// Returns the logarithm of the factor that would take a cell's quotient to the next half-way point
+// above or below its count, whatever its limits. There's none below a count of 0.
+pub inline fn Draft.room_without_limits(self, cell: Cell, step: Step) -> i128? {
+  if step is :down and cell.count == 0 { none } else { @distance(cell, step) }
+}
+
+inline fn Draft.distance(self, cell: Cell, step: Step) -> i128 {
   product = @lines[cell.row].log_divisor + @lines[cell.column].log_divisor
-  match step {
-    :up => product - cell.lowest
-    :down => if cell.count == 0 { none } else { cell.highest - product }
-  }
+  if step is :up { product - cell.lowest } else { cell.highest - product }
 }
 
 // Adds or removes one unit. The caller has to move the divisors to match.
@@ -212,4 +267,6 @@ pub fn Draft.step(edit self, index: Int, step: Step) {
       if cell.count > 0 { cell.highest = cell.product_at(2 * cell.count - 1) }
     }
   }
+
+  @keep_limits(index)
 }

@@ -1,4 +1,5 @@
 import ./samples { is_consistent, lopsided_ring }
+import ./scaling
 import ./transfer
 
 fn whole_logs(table: Draft) -> List<i128> {
@@ -26,4 +27,23 @@ test "settling keeps cells rounded, and divisors within reach of each other" (se
   transfer.settle(edit table)
   expect table.imbalance() == 0 and is_consistent(table)
   expect whole_logs(table).all(log => log.abs() <= 128 * table.lines.size)
+}
+
+test "a coarse draft's limits are rounded outward, and refining brings them back in" {
+  fixed = each(1, 1000, 1023, 1025)
+  var table = Draft(Request {
+    weights: [[each(1, 1_000_000), 1000]],
+    row_totals: [fixed + 5000],
+    column_totals: [fixed, 5000],
+    minimums: Map.of_pairs([((0, 0), fixed)]),
+    maximums: Map.of_pairs([((0, 0), fixed)]),
+  })
+
+  expect table.coarseness > 0
+  while table.coarseness > 0 {
+    scaling.scale_every_line(edit table)
+    table.refine()
+    unit = 1 << table.coarseness
+    expect fixed / unit <= table.cells[0].count <= fixed.ceil_div(unit) and is_consistent(table)
+  }
 }

@@ -1,7 +1,7 @@
 // Takes a settled draft from logarithms to exact fractions. Logarithms are right about any quotient
 // that's clearly on one side of a half-way point, so fractions are only compared for the rest.
 
-import ../model/answer { Answer, Tie }
+import ../model/answer { Answer, Hold, Tie }
 import ../model/fraction { Fraction }
 import ./draft { Cell, Draft, Step }
 import ./logarithm
@@ -38,8 +38,19 @@ fn half_way_product(cell: Cell, step: Step) -> Fraction {
 // Where a quotient is, compared with the next half-way point above or below its count.
 pub type Position = before | at | past
 
-pub fn Solution.position(self, cell: Cell, step: Step) -> Position {
-  if (@table.room(cell, step) else return :before) > logarithm.tolerance { return :before }
+// A cell that's at a limit never reaches a point where it would have to step.
+pub inline fn Solution.position(self, cell: Cell, step: Step) -> Position {
+  if cell.is_at_limit(step) { :before } else { @position_without_limits(cell, step) }
+}
+
+fn Solution.is_held(self, cell: Cell, step: Step) -> Bool {
+  cell.is_at_limit(step) and @position_without_limits(cell, step) is not :before
+}
+
+fn Solution.position_without_limits(self, cell: Cell, step: Step) -> Position {
+  log_room = @table.room_without_limits(cell, step) else return :before
+  if log_room > logarithm.tolerance { return :before }
+  if log_room < -logarithm.tolerance { return :past }
 
   room = @room(cell, step)
   order = room.numerator.compare(room.denominator)
@@ -80,11 +91,14 @@ pub fn Solution.answer(self) -> Answer {
   column_count = @divisors.size - row_count
   var counts = List.filled(row_count, List.filled(column_count, 0))
   var ties = List.filled(row_count, List<Tie?>.filled(column_count, none))
+  var held = Map<(Int, Int), Hold>()
   for cell in @table.cells {
     (row, column) = (cell.row, cell.column - row_count)
     counts[row][column] = Int(cell.count)
     if @position(cell, :up) is :at { ties[row][column] = :rounded_down }
     if @position(cell, :down) is :at { ties[row][column] = :rounded_up }
+    if @is_held(cell, :up) { held[(row, column)] = :cut }
+    if @is_held(cell, :down) { held[(row, column)] = :raised }
   }
 
   Answer {
@@ -92,5 +106,6 @@ pub fn Solution.answer(self) -> Answer {
     ties,
     row_divisors: @divisors[..row_count].map(divisor => divisor.reduced()),
     column_divisors: @divisors[row_count..].map(divisor => divisor.reduced()),
+    held,
   }
 }

@@ -14,22 +14,57 @@ pub const election = Request {
 // Returns a request that's known to be possible, since its totals come from a hidden table. About a
 // quarter of its weights are zero.
 pub fn possible_request(seed: Int, most_lines: Int, most_weight: Int, most_count: Int) -> Request {
+  with_hidden_table(seed, most_lines, most_weight, most_count).0
+}
+
+// Returns a possible request with limits.
+pub fn limited_request(seed: Int, most_lines: Int, most_weight: Int, most_count: Int) -> Request {
+  (request, counts) = with_hidden_table(seed, most_lines, most_weight, most_count)
+  with_limits_around(request, counts, seed)
+}
+
+// Adds limits that these counts keep. The seed decides how many there are, and how tight.
+pub fn with_limits_around(take request: Request, counts: [List<Int>], seed: Int) -> Request {
+  var rng = random.new(~seed)
+  (rarity, most_bits) = (rng.between(1, 4), [0, 1, 3, 62][rng.below(4)])
+  for row, line in counts {
+    for column, count in line {
+      widest = 1 << rng.between(0, most_bits)
+      (below, above) = (rng.between(0, widest), rng.between(0, widest))
+      if rng.below(rarity) == 0 { request.minimums[(row, column)] = count - min(below, count) }
+      if rng.below(rarity) == 0 {
+        request.maximums[(row, column)] = count.saturating_add(above)
+      }
+    }
+  }
+
+  request
+}
+
+fn with_hidden_table(
+  seed: Int,
+  most_lines: Int,
+  most_weight: Int,
+  most_count: Int,
+) -> (Request, List<List<Int>>) {
   var rng = random.new(seed)
   var row_totals = List.filled(rng.between(1, most_lines), 0)
   var column_totals = List.filled(rng.between(1, most_lines), 0)
   var weights = List.filled(row_totals.size, List.filled(column_totals.size, 0))
+  var counts = copy weights
   for row in 0..row_totals.size {
     for column in 0..column_totals.size {
       if rng.below(4) == 0 { continue }
 
       weights[row][column] = rng.between(1, most_weight)
       count = if rng.below(4) == 0 { 0 } else { rng.between(0, most_count) }
+      counts[row][column] = count
       row_totals[row] += count
       column_totals[column] += count
     }
   }
 
-  Request { weights, row_totals, column_totals }
+  (Request { weights, row_totals, column_totals }, counts)
 }
 
 // Returns a possible request in which each row only has weight in two neighboring columns, and

@@ -36,7 +36,9 @@ fn meet_total(edit table: Draft, line: Int) {
   step: Step = if table.lines[line].shortfall > 0 { :up } else { :down }
   candidates = table.lines[line].cells.filter_map(cell => candidate(table, cell, step))
   _ = take_nearest(edit table, candidates, table.lines[line].shortfall.abs())
-  if table.lines[line].shortfall != 0 { panic("a line with a total has a cell with weight") }
+  if table.lines[line].shortfall != 0 {
+    panic("each line of a possible request can meet its total")
+  }
 }
 
 // Scales clusters of every size, from the smallest up. That can add to the imbalance, since a unit
@@ -105,10 +107,12 @@ fn center(edit table: Draft, line: Int) {
     if table.room(cell, :down) is some(room) { below = min(room, below else room) }
   }
 
-  // If every count is 0 the range has no end, and the largest quotient is made a quarter.
-  room_above = above else return
-  table.lines[line].log_divisor += match below {
-    some(room_below) => (room_below - room_above) / 2
-    none => logarithm.one - room_above
+  // If every count is at its minimum the range has no end, and the nearest quotient is put at half
+  // of its half-way point. That's a quarter for a count of 0. Maximums are the mirror image.
+  table.lines[line].log_divisor += match (above, below) {
+    (some(room_above), some(room_below)) => (room_below - room_above) / 2
+    (some(room_above), none) => logarithm.one - room_above
+    (none, some(room_below)) => room_below - logarithm.one
+    (none, none) => 0
   }
 }

@@ -4,7 +4,7 @@
 import apportion { Fraction, Request, Tie }
 import big { Nat }
 import system
-import ../solver/samples { possible_request }
+import ../solver/samples { limited_request, possible_request }
 
 fn number(digits: Str) -> Nat {
   Nat.parse_decimal(digits, system.no_limit) else panic("a divisor prints in plain digits")
@@ -26,7 +26,9 @@ fn divide(weight: Int, row: Str, column: Str) -> (Int, Int) {
   divisor = row_top.mul(column_top)
   division = number("{weight}").mul(row_bottom).mul(column_bottom).div_rem(divisor)
     else panic("a divisor doesn't print as zero")
-  whole = division.quotient.to_integer().to_int() else panic("a quotient is near its count")
+
+  // A cut cell's quotient can be of any size, and all that matters is that it's above every Int.
+  whole = division.quotient.to_integer().to_int() else return (Int.max_value(), 1)
   (whole, division.remainder.shl(1).compare(divisor))
 }
 
@@ -36,6 +38,20 @@ fn expect_printed_divisors_to_give_the_cells(request: Request) {
     for column, weight in weights {
       (whole, rest) = divide(weight, "{found.row_divisors[row]}", "{found.column_divisors[column]}")
       (count, tie) = (found.counts[row][column], found.ties[row][column])
+      hold = found.held.get((row, column))
+
+      minimum = request.minimums.get((row, column)) else 0
+      if (whole, rest) <= (minimum - 1, 0) {
+        expect count == minimum and hold == :raised and tie is none
+        continue
+      }
+
+      if request.maximums.get((row, column)) is some(maximum) and (whole, rest) >= (maximum, 0) {
+        expect count == maximum and hold == :cut and tie is none
+        continue
+      }
+
+      expect hold is none
       if rest == 0 {
         expect (count - whole, tie) == (0, some(Tie.rounded_down))
           or (count - whole, tie) == (1, some(Tie.rounded_up))
@@ -50,6 +66,13 @@ test "the printed divisors give every cell" (seed: Int) {
   most = Int.max_value()
   expect_printed_divisors_to_give_the_cells(
     possible_request(seed, 5, each(3, 1000, most), each(5, most / 5))
+  )
+}
+
+test "the printed divisors and the limits give every cell, and every held mark" (seed: Int) {
+  most = Int.max_value()
+  expect_printed_divisors_to_give_the_cells(
+    limited_request(seed, 5, each(3, 1000, most), each(5, most / 5))
   )
 }
 

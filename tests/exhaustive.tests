@@ -1,16 +1,17 @@
 // Compares the package with a search of every table, which uses no divisors at all.
 //
 // A cell's kth unit costs (k - 1/2) / weight. Divisors exist for a table exactly when no other with
-// the same totals has a smaller product of costs (Gaffke and Pukelsheim). So the answer has to be
-// one of the cheapest tables, and its ties have to be the cells in which those differ.
+// the same totals and limits has a smaller product of costs (Gaffke and Pukelsheim). So the answer
+// has to be one of the cheapest tables, and its ties have to be the cells in which those differ.
 
 import apportion { Request }
 import big { Integer }
 import random
+import ../solver/samples { with_limits_around }
 
 type Counts = List<List<Int>>
 
-// Returns every table that meets the totals and gives nothing to a zero weight.
+// Returns every table that keeps the totals and the limits, and gives nothing to a zero weight.
 fn all_tables(request: Request) -> List<Counts> {
   var tables: List<Counts> = [request.weights.map(row => row.map(_ => 0))]
   for row, total in request.row_totals {
@@ -32,6 +33,8 @@ fn all_tables(request: Request) -> List<Counts> {
     tables.retain(table => table[row].sum() == total)
   }
 
+  for (row, column), least in request.minimums { tables.retain(it => it[row][column] >= least) }
+  for (row, column), most in request.maximums { tables.retain(it => it[row][column] <= most) }
   tables
 }
 
@@ -133,4 +136,50 @@ test "huge weights that nearly tie" (seed: Int) {
 test "weights of every size together" (seed: Int) {
   var rng = random.new(seed)
   expect_agreement(random_request(edit rng, [0, 1, 3, 1 << 31, 1 << 62, (1 << 62) + 1]))
+}
+
+test "every limit on one cell of a small 2 by 2 request" {
+  weights: Counts = [[each(1, 3, 9), 1], [each(0, 1, 3), each(1, 3)]]
+  for (row, column) in [(2, 2), (1, 3), (3, 3), (3, 2)] {
+    var request = Request {
+      weights,
+      row_totals: [row, 4 - row],
+      column_totals: [column, 4 - column],
+    }
+
+    for minimum in 0..=3 {
+      for maximum in minimum..=3 {
+        request.minimums[(0, 0)] = minimum
+        request.maximums[(0, 0)] = maximum
+        expect_agreement(request)
+      }
+    }
+  }
+}
+
+fn weights_to_limit() -> List<Int> {
+  most = Int.max_value()
+  each([1], [0, 1, 1, 2, 3, 3, 5, 9], [most, most - 1, most - 2], [0, 1, 3, 1 << 31, 1 << 62])
+}
+
+test "limits that some table keeps" (seed: Int) {
+  var rng = random.new(seed)
+  request = random_request(edit rng, weights_to_limit())
+  tables = all_tables(request)
+  kept = rng.choice(tables) else return
+  expect_agreement(with_limits_around(request, kept, seed))
+}
+
+test "limits that are dealt blindly, and are often impossible" (seed: Int) {
+  var rng = random.new(seed)
+  var request = random_request(edit rng, weights_to_limit())
+  for row, weights in copy request.weights {
+    for column, weight in weights {
+      minimum = if weight > 0 and rng.below(8) == 0 { rng.between(1, 2) } else { 0 }
+      if minimum > 0 { request.minimums[(row, column)] = minimum }
+      if rng.below(4) == 0 { request.maximums[(row, column)] = minimum + rng.below(2) }
+    }
+  }
+
+  expect_agreement(request)
 }

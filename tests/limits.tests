@@ -1,9 +1,69 @@
 // Worked examples of minimums and maximums.
 
-import apportion { Bottleneck, Request }
+import apportion { Bottleneck, Hold, Request }
 
 fn all_ones(row_totals: [Int], column_totals: [Int]) -> Request {
   Request { weights: row_totals.map(_ => column_totals.map(_ => 1)), row_totals, column_totals }
+}
+
+test "a minimum gives a district's strongest list a seat" {
+  var request = Request {
+    weights: [[5200, 3100, 1500], [2100, 4400, 3900], [520, 610, 480]],
+    row_totals: [6, 6, 1],
+    column_totals: [5, 4, 4],
+  }
+
+  free = apportion.solve(request)
+  expect free.counts == [[3, 2, 1], [1, 2, 3], [1, 0, 0]]
+
+  request.minimums[(2, 1)] = 1
+  found = apportion.solve(request)
+  expect found.counts == [[4, 1, 1], [1, 2, 3], [0, 1, 0]]
+  expect found.held == Map.of_pairs([((2, 1), Hold.raised)]) and not found.has_ties()
+  expect found.is_valid_for(request)
+  expect not free.is_valid_for(request)
+  expect not apportion.Answer { ..found, held: Map() }.is_valid_for(request)
+}
+
+test "minimums, maximums and a fixed cell work together" {
+  var request = Request {
+    weights: [[92, 31, 5], [40, 53, 11], [19, 22, 41]],
+    row_totals: [10, 8, 6],
+    column_totals: [12, 8, 4],
+  }
+
+  expect apportion.solve(request).counts == [[8, 2, 0], [3, 4, 1], [1, 2, 3]]
+
+  request.minimums = Map.of_pairs([((0, 2), 1), ((1, 2), 1), ((2, 2), 1), ((1, 1), 3)])
+  request.maximums = Map.of_pairs([((0, 0), 5), ((1, 1), 3)])
+  found = apportion.solve(request)
+  expect found.counts == [[5, 4, 1], [4, 3, 1], [3, 1, 2]]
+  expect found.held.get((0, 0)) == :cut and not found.has_ties()
+}
+
+test "a minimum settles a tie" {
+  var request = all_ones([1, 1], [1, 1])
+  expect apportion.solve(request).ties.all(row => row.all(tie => tie is not none))
+
+  request.minimums[(0, 1)] = 1
+  found = apportion.solve(request)
+  expect found.counts == [[0, 1], [1, 0]]
+  expect found.held.get((0, 1)) == :raised and not found.has_ties()
+}
+
+test "a half that a maximum rules out is cut, and not tied" {
+  var request = all_ones([1, 1, 1], [1, 1, 1])
+  request.maximums = Map.of([0, 1, 2], line => ((line, line), 0))
+  found = apportion.solve(request)
+  expect found.counts == [[0, 1, 0], [0, 0, 1], [1, 0, 0]]
+    or found.counts == [[0, 0, 1], [1, 0, 0], [0, 1, 0]]
+  expect found.held == Map.of([0, 1, 2], line => ((line, line), Hold.cut))
+  for row, by_row in found.row_divisors {
+    for column, by_column in found.column_divisors {
+      expect "{by_row.times(by_column)}" == "2"
+      expect (found.ties[row][column] is none) == (row == column)
+    }
+  }
 }
 
 test "a refusal counts other rows' minimums, and the short row's maximums" {
@@ -18,6 +78,9 @@ test "a refusal counts other rows' minimums, and the short row's maximums" {
     needed: 7,
     available: 6,
   })
+
+  request.minimums.clear()
+  expect apportion.solve(request).counts[0] == [4, 1, 1]
 }
 
 test "a row whose minimums pass its total is refused in plain words" {

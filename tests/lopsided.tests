@@ -3,6 +3,7 @@
 
 import apportion { Request }
 import random
+import ../solver/samples { with_limits_around }
 
 type Shape = full | sparse | ring | triangle | staircase
 
@@ -45,11 +46,18 @@ fn draw(numbers: Numbers, edit rng: random.Rng) -> Int {
 
 // The totals come from a hidden table. A staircase's only uses the last weighted cell of each row,
 // which forces the others to 0.
-fn possible_request(seed: Int, shape: Shape, weighing: Numbers, counting: Numbers) -> Request {
+fn possible_request(
+  seed: Int,
+  shape: Shape,
+  weighing: Numbers,
+  counting: Numbers,
+  has_limits: Bool = false,
+) -> Request {
   var rng = random.new(seed)
   var row_totals = List.filled(rng.between(1, 24), 0)
   var column_totals = List.filled(rng.between(1, 24), 0)
   var weights = List.filled(row_totals.size, List.filled(column_totals.size, 0))
+  var counts = copy weights
   empty_eighths = rng.below(8)
   for row in 0..row_totals.size {
     for column in 0..column_totals.size {
@@ -61,12 +69,14 @@ fn possible_request(seed: Int, shape: Shape, weighing: Numbers, counting: Number
 
       room = Int.max_value() - max(row_totals[row], column_totals[column])
       count = min(draw(counting, edit rng), room)
+      counts[row][column] = count
       row_totals[row] += count
       column_totals[column] += count
     }
   }
 
-  Request { weights, row_totals, column_totals }
+  request = Request { weights, row_totals, column_totals }
+  if has_limits { with_limits_around(request, counts, seed) } else { request }
 }
 
 test "every shape gets an answer, with every kind of weight and total" {
@@ -80,5 +90,24 @@ test "every shape gets an answer, with every kind of weight and total" {
 test "so does a generated request" (seed: Int, shape: Shape, weighing: Numbers, counting: Numbers) {
   set_time_limit(120s)
   request = possible_request(seed, shape, weighing, counting)
+  expect apportion.solve(request).is_valid_for(request)
+}
+
+test "every shape gets an answer with limits too" {
+  set_time_limit(120s)
+  (shape, weighing, counting) = (each(Shape.all), each(Numbers.all), each(Numbers.all))
+  seed = 100 * Int(shape) + 10 * Int(weighing) + Int(counting)
+  request = possible_request(seed, shape, weighing, counting, has_limits: true)
+  expect apportion.solve(request).is_valid_for(request)
+}
+
+test "so does a generated request with limits" (
+  seed: Int,
+  shape: Shape,
+  weighing: Numbers,
+  counting: Numbers,
+) {
+  set_time_limit(120s)
+  request = possible_request(seed, shape, weighing, counting, has_limits: true)
   expect apportion.solve(request).is_valid_for(request)
 }
