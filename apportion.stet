@@ -50,14 +50,22 @@ pub fn solve(wanted: Request) -> Answer fails Problem {
   if wanted.mistake() is some(mistake) { fail :malformed(mistake) }
   if feasibility.find_bottleneck(wanted) is some(reason) { fail :impossible(reason) }
 
-  found = search(wanted)
-  if not found.is_valid_for(wanted) { panic("the search found an answer that breaks the rules") }
-  if not ties.are_on_rings(wanted, found) { panic("the search marked a cell that can't change") }
-  found
+  // A search that knows the limits is free to stray past them, and could hold a cell for nothing.
+  if wanted.has_limits() {
+    free = search(wanted.without_limits())
+    if not free.has_ties() and free.is_valid_for(wanted) { return free }
+  }
+
+  search(wanted)
 }
 
 fn search(possible: Request) -> Answer {
+  claim answer.is_valid(possible, result) and ties.are_real(possible, result)
+
   var table = Draft(possible)
   transfer.settle(edit table)
-  divisors.choose(table).answer()
+  found = divisors.choose(table).answer()
+  if not found.is_valid_for(possible) { panic("the search found an answer that breaks the rules") }
+  if not ties.are_on_rings(possible, found) { panic("the search marked a cell that can't change") }
+  found
 }

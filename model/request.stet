@@ -17,6 +17,10 @@ pub fn Limits.allow(self, count: Int) -> Bool { @minimum <= count <= (@maximum e
 
 pub fn Request.has_limits(self) -> Bool { not (@minimums.is_empty() and @maximums.is_empty()) }
 
+pub fn Request.without_limits(self) -> Request {
+  Request { weights: @weights, row_totals: @row_totals, column_totals: @column_totals }
+}
+
 pub fn Request.limits_at(self, row: Int, column: Int) -> Limits {
   Limits { minimum: @minimums.get((row, column)) else 0, maximum: @maximums.get((row, column)) }
 }

@@ -1,6 +1,7 @@
 // Worked examples of minimums and maximums.
 
 import apportion { Bottleneck, Hold, Request }
+import ../solver/samples { possible_request, with_limits_around }
 
 fn all_ones(row_totals: [Int], column_totals: [Int]) -> Request {
   Request { weights: row_totals.map(_ => column_totals.map(_ => 1)), row_totals, column_totals }
@@ -39,6 +40,33 @@ test "minimums, maximums and a fixed cell work together" {
   found = apportion.solve(request)
   expect found.counts == [[5, 4, 1], [4, 3, 1], [3, 1, 2]]
   expect found.held.get((0, 0)) == :cut and not found.has_ties()
+}
+
+test "limits that the table keeps anyway hold nothing" {
+  var request = Request {
+    weights: [[5210, 3120, 1480], [2050, 4400, 3900], [1700, 640, 2980]],
+    row_totals: [7, 8, 5],
+    column_totals: [7, 6, 7],
+  }
+
+  for row in 0..3 {
+    for column in 0..3 {
+      request.minimums[(row, column)] = 1
+      request.maximums[(row, column)] = if (row, column) == (0, 0) { 4 } else { Int.max_value() }
+    }
+  }
+
+  found = apportion.solve(request)
+  expect found.counts == [[4, 2, 1], [2, 3, 3], [1, 1, 3]]
+  expect found.held.is_empty() and not found.has_ties()
+}
+
+test "however tight they are, they leave an untied answer as it was" (seed: Int) {
+  request = possible_request(seed, 6, each(9, Int.max_value()), each(5, 1_000_000))
+  free = apportion.solve(request)
+  if free.has_ties() { return }
+
+  expect apportion.solve(with_limits_around(request, free.counts, seed)) == free
 }
 
 test "a minimum settles a tie" {
