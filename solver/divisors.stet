@@ -159,7 +159,10 @@ fn shorten(edit solution: Solution, groups: Components, group: Int) {
 type Limit { cell: Int, step: Step, log_room: i128 }
 
 fn add_limit(edit limits: List<Limit>, table: Draft, cell: Int, step: Step) {
-  log_room = table.room(table.cells[cell], step) else return
+  log_room = table.room_without_limits(table.cells[cell], step) else return
+
+  // A cell that's held may stay so, but one that isn't shouldn't be held to save a digit.
+  if table.cells[cell].is_at_limit(step) and is_tight(log_room) { return }
   limits.push(Limit { cell, step, log_room })
 }
 

@@ -5,7 +5,7 @@
 import graph { Components }
 import ../model/request { Side }
 import ./clusters
-import ./draft { Draft, Step }
+import ./draft { Cell, Draft, Step }
 import ./logarithm
 
 // Scales until the imbalance is at most `allowed`, or a round lowers it by no more than a
@@ -98,21 +98,36 @@ fn take_nearest(edit table: Draft, take candidates: List<Candidate>, most_steps:
   distance
 }
 
-// Puts a line's divisor in the middle of the range that gives its counts.
+// Puts a line's divisor in the middle of the range that gives its counts, or of the part of it that
+// holds no cell, if there is one. A line of fixed cells has no range, and goes by their quotients.
 fn center(edit table: Draft, line: Int) {
+  var rooms = least_rooms(table, line, (cell, step) => table.room(cell, step))
+  if not table.limits.is_empty() {
+    unheld = least_rooms(table, line, (cell, step) => table.room_without_limits(cell, step))
+    must_hold = unheld is (some(above), some(below)) and above + below <= 0
+    if not must_hold or rooms is (none, none) { rooms = unheld }
+  }
+
+  // If every count is at the same kind of limit, the range has only one end. This margin from it is
+  // too small to hold the nearest cell. If every count is 0, it makes the largest quotient a
+  // quarter.
+  margin = logarithm.one / (i128(table.lines[line].total >> table.coarseness) + 1)
+  table.lines[line].log_divisor += match rooms {
+    (some(above), some(below)) => (below - above) / 2
+    (some(above), none) => margin - above
+    (none, some(below)) => below - margin
+    (none, none) => 0
+  }
+}
+
+// Returns the least room that any of a line's cells has above it, and the least below.
+inline fn least_rooms(table: Draft, line: Int, room_of: fn(Cell, Step) -> i128?) -> (i128?, i128?) {
   var above: i128? = none, below: i128? = none
   for index in table.lines[line].cells {
     cell = table.cells[index]
-    if table.room(cell, :up) is some(room) { above = min(room, above else room) }
-    if table.room(cell, :down) is some(room) { below = min(room, below else room) }
+    if room_of(cell, :up) is some(room) { above = min(room, above else room) }
+    if room_of(cell, :down) is some(room) { below = min(room, below else room) }
   }
 
-  // If every count is at its minimum the range has no end, and the nearest quotient is put at half
-  // of its half-way point. That's a quarter for a count of 0. Maximums are the mirror image.
-  table.lines[line].log_divisor += match (above, below) {
-    (some(room_above), some(room_below)) => (room_below - room_above) / 2
-    (some(room_above), none) => logarithm.one - room_above
-    (none, some(room_below)) => room_below - logarithm.one
-    (none, none) => 0
-  }
+  (above, below)
 }
