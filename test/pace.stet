@@ -84,7 +84,13 @@ fn turned(tall: Request) -> Request {
     ),
     row_totals: tall.column_totals,
     column_totals: tall.row_totals,
+    minimums: turned_limits(tall.minimums),
+    maximums: turned_limits(tall.maximums),
   }
+}
+
+fn turned_limits(limits: Map<(Int, Int), Int>) -> Map<(Int, Int), Int> {
+  Map.of_pairs(limits.map((cell, limit) => ((cell.1, cell.0), limit)))
 }
 
 fn time_limit(row_count: Size, column_count: Size) -> Duration {
@@ -96,7 +102,7 @@ fn time_limit(row_count: Size, column_count: Size) -> Duration {
 }
 
 // Solves a table both ways up, and returns how many of the two ran out of time.
-fn count_slow(name: Str, tall: Request, limit: Duration) -> Int {
+pub fn count_slow(name: Str, tall: Request, limit: Duration) -> Int {
   var count = 0
   limits = tasks.Limits { cpu: :total(limit) }
   for wanted in [tall, turned(tall)] {

@@ -1,6 +1,7 @@
 // Worked examples of minimums and maximums.
 
-import apportion { Bottleneck, Hold, Request }
+import apportion { Answer, Bottleneck, Hold, Request }
+import random
 import ../solver/samples { possible_request, with_limits_around }
 
 fn all_ones(row_totals: [Int], column_totals: [Int]) -> Request {
@@ -23,7 +24,7 @@ test "a minimum gives a district's strongest list a seat" {
   expect found.held == Map.of_pairs([((2, 1), Hold.raised)]) and not found.has_ties()
   expect found.is_valid_for(request)
   expect not free.is_valid_for(request)
-  expect not apportion.Answer { ..found, held: Map() }.is_valid_for(request)
+  expect not Answer { ..found, held: Map() }.is_valid_for(request)
 }
 
 test "minimums, maximums and a fixed cell work together" {
@@ -77,6 +78,37 @@ test "a minimum settles a tie" {
   found = apportion.solve(request)
   expect found.counts == [[0, 1], [1, 0]]
   expect found.held.get((0, 1)) == :raised and not found.has_ties()
+}
+
+fn tied_cells(found: Answer) -> List<(Int, Int)> {
+  var cells = List<(Int, Int)>()
+  for row, ties in found.ties {
+    for column, tie in ties {
+      if tie is not none { cells.push((row, column)) }
+    }
+  }
+
+  cells
+}
+
+test "drawing lots by minimums ends in one of the tables that tied" (seed: Int) {
+  var request = possible_request(seed, 6, each(1, 3), 3), rng = random.new(seed)
+  first = apportion.solve(request)
+  var found = copy first
+  while rng.choice(tied_cells(found)) is some((row, column)) {
+    won = found.counts[row][column] + Int(found.ties[row][column] == :rounded_down)
+    request.minimums[(row, column)] = won
+    found = apportion.solve(request)
+    expect found.counts[row][column] == won and found.ties[row][column] is none
+  }
+
+  for row, counts in found.counts {
+    for column, count in counts {
+      change = count - first.counts[row][column]
+      expect change == 0
+        or (change, first.ties[row][column]) is (1, some(:rounded_down)) | (-1, some(:rounded_up))
+    }
+  }
 }
 
 test "a half that a maximum rules out is cut, and not tied" {

@@ -1,0 +1,65 @@
+// With limits on every cell, an ordinary table should take only a few times as long as without.
+
+import apportion { Request }
+import random
+import ./pace
+
+// The slowest of these take about 2.5 times as long.
+const most_times_slower = 6
+
+// A cell's limits are set around its count in the hidden table that the totals come from.
+pub type Style = loose | one_each | wide | narrow | half_fixed | all_at_minimum | all_at_maximum
+
+fn limits(style: Style, count: Int, most_count: Int, edit rng: random.Rng) -> (Int, Int) {
+  match style {
+    :loose => (0, Int.max_value())
+    :one_each => (1, most_count)
+    :wide => (rng.between(0, count), count + rng.between(0, most_count))
+    :narrow => (count - rng.below(2), count + rng.below(2))
+    :half_fixed => if rng.below(2) == 0 { (count, count) } else { (0, 2 * most_count) }
+    :all_at_minimum => (count, 2 * most_count)
+    :all_at_maximum => (0, count)
+  }
+}
+
+pub fn request(style: Style, rows: Size, columns: Size, most_count: Int) -> Request {
+  var rng = random.new(7), limits_rng = random.new(8)  // Every style has the same table.
+  var wanted = Request {
+    weights: List.filled_by(rows, _ => List.filled_by(columns, _ => rng.between(1, 1_000_000))),
+    row_totals: List.filled(rows, 0),
+    column_totals: List.filled(columns, 0),
+  }
+
+  for row in 0..rows {
+    for column in 0..columns {
+      count = rng.between(1, most_count)
+      wanted.row_totals[row] += count
+      wanted.column_totals[column] += count
+      (minimum, maximum) = limits(style, count, most_count, edit limits_rng)
+      wanted.minimums[(row, column)] = minimum
+      wanted.maximums[(row, column)] = maximum
+    }
+  }
+
+  wanted
+}
+
+pub fn time_to_solve(wanted: Request) -> Duration {
+  start = Clock.monotonic()
+  _ = apportion.solve(wanted)
+  Clock.monotonic() - start
+}
+
+fn main() -> u8 {
+  var slow_count = 0
+  for (rows, columns, most_count) in [(200, 200, 3), (200, 200, 1000), (10_000, 3, 1000)] {
+    usual = time_to_solve(request(:loose, rows, columns, most_count).without_limits())
+    for style in Style.all {
+      wanted = request(style, rows, columns, most_count)
+      name = "{style}, with counts up to {most_count}"
+      slow_count += pace.count_slow(name, wanted, usual * most_times_slower)
+    }
+  }
+
+  if slow_count == 0 { 0 } else { 1 }
+}
