@@ -3,9 +3,9 @@
 
 part proofs/uniqueness
 
-import ./apportion { Answer, Bottleneck, Fraction, Request, Tie }
-import ./model/answer { column_sum, is_rounded, is_valid, meets_totals }
-import ./model/bottleneck { total_of }
+import ./apportion { Answer, Bottleneck, Fraction, Hold, Limits, Request, Tie }
+import ./model/answer { column_sum, is_explained, is_valid, meets_totals }
+import ./model/bottleneck { Lines, total_of }
 import ./model/ties
 
 // Whether a table could be used at all, however unfair it is.
@@ -17,9 +17,15 @@ spec fn is_allowed(request: Request, counts: [List<Int>]) -> Bool {
         counts[row][column] >= 0 and (request.weights[row][column] != 0 or counts[row][column] == 0)
       }
     }
+    and keeps_limits(request, counts)
 }
 
-// No count is negative, and a cell of zero weight gets nothing.
+spec fn keeps_limits(request: Request, counts: [List<Int>]) -> Bool {
+  every cell, minimum in request.minimums { ties.count_at(counts, cell.0, cell.1) >= minimum }
+    and every cell, maximum in request.maximums { ties.count_at(counts, cell.0, cell.1) <= maximum }
+}
+
+// No count is negative or outside its limits, and a cell of zero weight gets nothing.
 pub proof fn answers_are_allowed(request: Request, found: Answer) {
   require request.is_well_formed()
   require meets_totals(request, found.counts), found.is_explained_by_divisors(request)
@@ -91,41 +97,51 @@ pub proof fn bottlenecks_rule_out_every_table(
 
   if not is_allowed(request, counts) { return }
 
-  // Each side's totals add up to the cells in its lines, and the short side's cells are among the
-  // other side's.
+  // Each side's totals add up to the cells in its lines. The short side's cells are among the other
+  // side's, apart from those whose maximums count, and the rest of those have their minimums.
   rows_add_up(request, counts, reason.rows)
   columns_add_up(request, counts, reason.columns)
   (rows, columns) = (range_list(0, counts.size), range_list(0, request.column_totals.size))
+  lines = Lines.of(reason)
   in_rows = rows.sum(row => within_rows(counts, columns, reason.rows, row))
   in_columns = rows.sum(row => within_columns(counts, columns, reason.columns, row))
+  (minimums, maximums) = (lines.minimums(request, rows.size), lines.maximums(request, rows.size))
   if reason.short_side is :rows {
     prove every row in rows {
       within_rows(counts, columns, reason.rows, row)
+          + lines.row_minimums(request, row, columns.size)
         <= within_columns(counts, columns, reason.columns, row)
+          + lines.row_maximums(request, row, columns.size)
     } by {
       sum_le(
         columns,
-        column => kept(reason.rows.has(row), counts, row, column),
-        column => kept(reason.columns.has(column), counts, row, column),
+        column => kept(reason.rows.has(row), counts, row, column)
+          + lines.minimum_at(request, row, column),
+        column => kept(reason.columns.has(column), counts, row, column)
+          + lines.maximum_at(request, row, column),
       )
     }
 
-    // So the rows need no more than the columns have, which contradicts the bottleneck.
-    prove in_rows <= in_columns
+    // So the rows need no more than is available, which contradicts the bottleneck.
+    prove in_rows + minimums <= in_columns + maximums
   } else {
     prove every row in rows {
       within_columns(counts, columns, reason.columns, row)
+          + lines.row_minimums(request, row, columns.size)
         <= within_rows(counts, columns, reason.rows, row)
+          + lines.row_maximums(request, row, columns.size)
     } by {
       sum_le(
         columns,
-        column => kept(reason.columns.has(column), counts, row, column),
-        column => kept(reason.rows.has(row), counts, row, column),
+        column => kept(reason.columns.has(column), counts, row, column)
+          + lines.minimum_at(request, row, column),
+        column => kept(reason.rows.has(row), counts, row, column)
+          + lines.maximum_at(request, row, column),
       )
     }
 
     // This contradicts the bottleneck, as in the other branch.
-    prove in_columns <= in_rows
+    prove in_columns + minimums <= in_rows + maximums
   }
 }
 

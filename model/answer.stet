@@ -116,27 +116,39 @@ pub spec fn is_valid(request: Request, found: Answer) -> Bool {
 pub fn Answer.is_valid_for(self, request: Request) -> Bool {
   claim result == (request.is_well_formed() and is_valid(request, self))
 
+  request.mistake() is none and check_totals(request, @counts) and check_cells(request, self)
+}
+
+fn check_totals(request: Request, counts: [List<Int>]) -> Bool {
+  claim result == meets_totals(request, counts)
+
   (row_count, column_count) = (request.row_totals.size, request.column_totals.size)
-  request.mistake() is none
-    and has_shape(@counts, row_count, column_count)
-    and has_shape(@ties, row_count, column_count)
-    and @row_divisors.size == row_count
-    and @column_divisors.size == column_count
-    and every cell, _ in @held { request.has_cell(cell) }
-    and every row in 0..row_count { wide_sum(@counts[row]) == request.row_totals[row] }
+  has_shape(counts, row_count, column_count)
+    and every row in 0..row_count { wide_sum(counts[row]) == request.row_totals[row] }
     and every column in 0..column_count {
-      wide_column_sum(@counts, column) == request.column_totals[column]
+      wide_column_sum(counts, column) == request.column_totals[column]
     }
+}
+
+fn check_cells(request: Request, found: Answer) -> Bool {
+  proved require request.is_well_formed(), request.fits(found.counts)
+  claim result == found.is_explained_by_divisors(request)
+
+  (row_count, column_count) = (request.row_totals.size, request.column_totals.size)
+  has_shape(found.ties, row_count, column_count)
+    and found.row_divisors.size == row_count
+    and found.column_divisors.size == column_count
+    and every cell, _ in found.held { request.has_cell(cell) }
     and every row in 0..row_count {
       every column in 0..column_count {
         check_cell(
           request.weights[row][column],
-          @row_divisors[row],
-          @column_divisors[column],
+          found.row_divisors[row],
+          found.column_divisors[column],
           request.limits_at(row, column),
-          @counts[row][column],
-          @ties[row][column],
-          @held.get((row, column)),
+          found.counts[row][column],
+          found.ties[row][column],
+          found.held.get((row, column)),
         )
       }
     }

@@ -60,6 +60,7 @@ fn named(noun: Str, lines: [Int]) -> Text {
 
 // Whether all that the bottleneck says of the request is true.
 pub spec fn Bottleneck.is_real(self, request: Request) -> Bool {
+  lines = Lines.of(self)
   for_rows = total_of(@rows, request.row_totals)
   for_columns = total_of(@columns, request.column_totals)
   (needed, available) = if @short_side is :rows {
@@ -70,25 +71,22 @@ pub spec fn Bottleneck.is_real(self, request: Request) -> Bool {
 
   are_ascending_lines(@rows, request.row_totals.size)
     and are_ascending_lines(@columns, request.column_totals.size)
-    and @needed
-      == needed + sum_of_cells(request, (row, column) => @minimum_at(request, row, column))
-    and @available
-      == available + sum_of_cells(request, (row, column) => @maximum_at(request, row, column))
+    and @needed == needed + lines.minimums(request, request.row_totals.size)
+    and @available == available + lines.maximums(request, request.row_totals.size)
     and @needed > @available
     and request.fits(request.weights)
-    and every cell in @cells { request.has_cell(cell) }
-    and every at in 1..@cells.size { @cells[at - 1] < @cells[at] }
-    and every row in 0..request.row_totals.size {
-      every column in 0..request.column_totals.size {
-        is_outlet = @is_outlet(request, row, column)
-        (not is_outlet or request.maximums.has((row, column)))
-          and @cells.has((row, column)) == (is_outlet or @minimum_at(request, row, column) > 0)
-      }
-    }
+    and lines.are_counted(request, @cells, (request.row_totals.size, 0))
+}
+
+// The lines that a bottleneck names, which decide whose limits count.
+pub spec data Lines { short_side: Side, rows: [Int], columns: [Int] }
+
+pub spec fn Lines.of(reason: Bottleneck) -> Lines {
+  Lines { short_side: reason.short_side, rows: reason.rows, columns: reason.columns }
 }
 
 // Whether a short line has weight in this cell, outside the lines that are named on the other side.
-pub spec fn Bottleneck.is_outlet(self, request: Request, row: Int, column: Int) -> Bool {
+pub spec fn Lines.is_outlet(self, request: Request, row: Int, column: Int) -> Bool {
   0 <= row < request.weights.size and request.weights[row].get(column) != 0 and match @short_side {
     :rows => @rows.has(row) and not @columns.has(column)
     :columns => @columns.has(column) and not @rows.has(row)
@@ -96,12 +94,12 @@ pub spec fn Bottleneck.is_outlet(self, request: Request, row: Int, column: Int) 
 }
 
 // What a cell adds to `available`.
-pub spec fn Bottleneck.maximum_at(self, request: Request, row: Int, column: Int) -> Int {
+pub spec fn Lines.maximum_at(self, request: Request, row: Int, column: Int) -> Int {
   if @is_outlet(request, row, column) { request.maximums.get((row, column)) else 0 } else { 0 }
 }
 
 // What a cell adds to `needed`.
-pub spec fn Bottleneck.minimum_at(self, request: Request, row: Int, column: Int) -> Int {
+pub spec fn Lines.minimum_at(self, request: Request, row: Int, column: Int) -> Int {
   is_rival = match @short_side {
     :rows => @columns.has(column) and not @rows.has(row)
     :columns => @rows.has(row) and not @columns.has(column)
@@ -110,9 +108,47 @@ pub spec fn Bottleneck.minimum_at(self, request: Request, row: Int, column: Int)
   if is_rival { request.minimums.get((row, column)) else 0 } else { 0 }
 }
 
-pub spec fn sum_of_cells(request: Request, amount: fn(Int, Int) -> Int) -> Int {
-  range_list(0, request.row_totals.size)
-    .sum(row => range_list(0, request.column_totals.size).sum(column => amount(row, column)))
+// These add up the first so many cells of a row, or the first so many rows.
+pub spec fn Lines.row_minimums(self, request: Request, row: Int, count: Int) -> Int {
+  range_list(0, count).sum(column => @minimum_at(request, row, column))
+}
+
+pub spec fn Lines.row_maximums(self, request: Request, row: Int, count: Int) -> Int {
+  range_list(0, count).sum(column => @maximum_at(request, row, column))
+}
+
+pub spec fn Lines.minimums(self, request: Request, count: Int) -> Int {
+  range_list(0, count).sum(row => @row_minimums(request, row, request.column_totals.size))
+}
+
+pub spec fn Lines.maximums(self, request: Request, count: Int) -> Int {
+  range_list(0, count).sum(row => @row_maximums(request, row, request.column_totals.size))
+}
+
+// Whether `cells` has just the cells before `end` whose limits count, in ascending order, and each
+// outlet among them has a maximum.
+pub spec fn Lines.are_counted(
+  self,
+  request: Request,
+  cells: [(Int, Int)],
+  end: (Int, Int),
+) -> Bool {
+  every cell in cells {
+    request.has_cell(cell) and cell < end and @counts(request, cell.0, cell.1)
+  }
+    and every at in 1..cells.size { cells[at - 1] < cells[at] }
+    and every row in 0..request.row_totals.size {
+      every column in 0..request.column_totals.size {
+        if (row, column) < end and @counts(request, row, column) {
+          cells.has((row, column))
+            and (not @is_outlet(request, row, column) or request.maximums.has((row, column)))
+        }
+      }
+    }
+}
+
+pub spec fn Lines.counts(self, request: Request, row: Int, column: Int) -> Bool {
+  @is_outlet(request, row, column) or @minimum_at(request, row, column) > 0
 }
 
 // Whether the lines are all in the table, in ascending order, with none named twice.
@@ -138,23 +174,35 @@ pub fn Bottleneck.of(
 
   (rows, for_rows) = marked(has_row, request.row_totals)
   (columns, for_columns) = marked(has_column, request.column_totals)
-  var needed = if short_side is :rows { for_rows } else { for_columns }
-  var available = if short_side is :rows { for_columns } else { for_rows }
-  var cells = List<(Int, Int)>()
+  spec lines = Lines { short_side, rows, columns }
+  var cells = List<(Int, Int)>(), minimums: i128 = 0, maximums: i128 = 0
   for row, weights in request.weights {
+    invariant minimums == lines.minimums(request, row), maximums == lines.maximums(request, row)
+    invariant lines.are_counted(request, cells, (row, 0))
+
     for column, weight in weights {
+      invariant minimums == lines.minimums(request, row) + lines.row_minimums(request, row, column)
+      invariant maximums == lines.maximums(request, row) + lines.row_maximums(request, row, column)
+      invariant lines.are_counted(request, cells, (row, column))
+
       if weight == 0 or has_row[row] == has_column[column] { continue }
 
       limits = request.limits_at(row, column)
       is_in_short_line = if short_side is :rows { has_row[row] } else { has_column[column] }
       if is_in_short_line {
-        available += try limits.maximum
+        maximums += try limits.maximum
         cells.push((row, column))
       } else if limits.minimum > 0 {
-        needed += limits.minimum
+        minimums += limits.minimum
         cells.push((row, column))
       }
     }
+  }
+
+  (needed, available) = if short_side is :rows {
+    (for_rows + minimums, for_columns + maximums)
+  } else {
+    (for_columns + minimums, for_rows + maximums)
   }
 
   if needed <= available { return none }

@@ -74,11 +74,16 @@ pub spec fn Request.is_well_formed(self) -> Bool {
     and every total in @row_totals { total >= 0 }
     and every total in @column_totals { total >= 0 }
     and @row_totals.sum() == @column_totals.sum()
+    and @has_sound_limits()
+}
+
+spec fn Request.has_sound_limits(self) -> Bool {
+  @fits(@weights)
     and every cell, maximum in @maximums { @has_cell(cell) and maximum >= 0 }
     and every cell, minimum in @minimums {
       @has_cell(cell)
         and 0 <= minimum <= (@maximums.get(cell) else minimum)
-        and (minimum == 0 or @weights[cell.0][cell.1] > 0)
+        and (minimum == 0 or @weights[cell.0][cell.1] != 0)
     }
 }
 
@@ -132,6 +137,13 @@ pub fn Request.mistake(self) -> Mistake? {
   rows = wide_sum(@row_totals)
   columns = wide_sum(@column_totals)
   if rows != columns { return :totals_differ(rows, columns) }
+  @mistake_in_limits()
+}
+
+fn Request.mistake_in_limits(self) -> Mistake? {
+  proved require @fits(@weights)
+  claim (result is none) == @has_sound_limits()
+  claim if result is some(mistake) { @has_mistake(mistake) }
 
   for (row, column), maximum in @maximums {
     if not @has_cell((row, column)) { return :limit_outside_table(row, column) }

@@ -6,7 +6,7 @@
 
 part proofs/rings
 
-import ./answer { Answer, Tie, column_sum, is_rounded, is_valid, meets_totals }
+import ./answer { Answer, Tie, column_sum, is_explained, is_valid, meets_totals }
 import ./request { Request }
 
 // Whether each marked cell is different in some other valid answer.

@@ -69,10 +69,12 @@ proof fn cell_follows_shifts(
 
   roundings_follow_divisors(
     request.weights[row][column],
+    request.limits_at(row, column),
     (found.row_divisors[row], found.column_divisors[column]),
     (other.row_divisors[row], other.column_divisors[column]),
     (found.counts[row][column], other.counts[row][column]),
     (found.ties[row][column], other.ties[row][column]),
+    (found.held.get((row, column)), other.held.get((row, column))),
   )
 }
 
@@ -88,20 +90,25 @@ spec fn product_of(divisors: (Fraction, Fraction)) -> Ratio {
 
 proof fn roundings_follow_divisors(
   weight: Int,
+  limits: Limits,
   before: (Fraction, Fraction),
   after: (Fraction, Fraction),
   counts: (Int, Int),
   ties: (Tie?, Tie?),
+  holds: (Hold?, Hold?),
 ) {
-  require weight >= 0
-  require is_rounded(weight, before.0, before.1, counts.0, ties.0)
-  require is_rounded(weight, after.0, after.1, counts.1, ties.1)
+  require weight >= 0, limits.allow(limits.minimum)
+  require is_explained(weight, before.0, before.1, limits, counts.0, ties.0, holds.0)
+  require is_explained(weight, after.0, after.1, limits, counts.1, ties.1, holds.1)
   claim follows(
     counts.1 - counts.0,
     ties.0,
     ratio_of(after.0, before.0),
     ratio_of(before.1, after.1),
   )
+
+  // So a cell that gains wasn't cut before, and isn't raised after.
+  prove limits.allow(counts.0) and limits.allow(counts.1)
 
   (a, b) = (product_of(before), product_of(after))
   (by_row, by_column) = (ratio_of(after.0, before.0), ratio_of(before.1, after.1))

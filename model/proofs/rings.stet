@@ -220,12 +220,14 @@ proof fn other_way_is_a_rounding(
     request.fits(counts),
     follows_marks(request, found, counts)
   require 0 <= row < request.row_totals.size, 0 <= column < request.column_totals.size
-  claim is_rounded(
+  claim is_explained(
     request.weights[row][column],
     found.row_divisors[row],
     found.column_divisors[column],
+    request.limits_at(row, column),
     counts[row][column],
     mark_after(found, counts, row, column),
+    found.held.get((row, column)),
   )
   claim counts[row][column] >= 0
 }
@@ -248,12 +250,14 @@ proof fn other_roundings_are_valid(
   prove every r in 0..row_count {
     every c in 0..column_count {
       counts[r][c] >= 0
-        and is_rounded(
+        and is_explained(
           request.weights[r][c],
           found.row_divisors[r],
           found.column_divisors[c],
+          request.limits_at(r, c),
           counts[r][c],
           mark_after(found, counts, r, c),
+          found.held.get((r, c)),
         )
     }
   } by {
