@@ -43,6 +43,16 @@ pub fn solve(wanted: Request) -> Answer fails Problem {
   }
 
   claim if succeeds { ties.are_real(wanted, result) }
+
+  // The answer without limits stands, unless it's tied or the limits make it invalid.
+  claim if succeeds {
+    any free: Answer {
+      answer.is_valid(wanted.without_limits(), free)
+        and ties.are_real(wanted.without_limits(), free)
+        and (free.has_ties() or not answer.is_valid(wanted, free) or identical(result, free))
+    }
+  }
+
   claim (fails :malformed(_)) == not wanted.is_well_formed()
   claim if fails :malformed(mistake) { wanted.has_mistake(mistake) }
   claim if fails :impossible(reason) { reason.is_real(wanted) }
@@ -50,12 +60,10 @@ pub fn solve(wanted: Request) -> Answer fails Problem {
   if wanted.mistake() is some(mistake) { fail :malformed(mistake) }
   if feasibility.find_bottleneck(wanted) is some(reason) { fail :impossible(reason) }
 
-  // A search that knows the limits is free to stray past them, and could hold a cell for nothing.
-  if wanted.has_limits() {
-    free = search(wanted.without_limits())
-    if not free.has_ties() and free.is_valid_for(wanted) { return free }
-  }
-
+  // A search with limits may leave a quotient past one that the table would have kept anyway, so
+  // the search without them goes first.
+  free = search(wanted.without_limits())
+  if not wanted.has_limits() or (not free.has_ties() and free.is_valid_for(wanted)) { return free }
   search(wanted)
 }
 

@@ -86,6 +86,51 @@ pub proof fn has_ties_means_another_table(request: Request, found: Answer) {
   }
 }
 
+// If the table without any limits is untied and keeps them all, it's the answer, and no cell is
+// held.
+pub fn kept_limits_change_nothing(request: Request, plain: Answer) -> Answer {
+  spec unlimited = request.without_limits()
+  spec is_kept =
+    is_valid(unlimited, plain) and not plain.has_ties() and keeps_limits(request, plain.counts)
+  claim if succeeds and is_kept { result.counts == plain.counts and result.held.is_empty() }
+
+  found = apportion.solve(request)
+  prove every free: Answer {
+    if is_kept and is_valid(unlimited, free) and ties.are_real(unlimited, free) {
+      free.counts == plain.counts
+        and free.held.is_empty()
+        and not free.has_ties()
+        and is_valid(request, free)
+    }
+  } by {
+    untied_tables_are_unique(unlimited, plain, free)
+    untied_answers_stay_valid(request, unlimited, free)
+  }
+
+  found
+}
+
+proof fn untied_tables_are_unique(request: Request, plain: Answer, found: Answer) {
+  require request.is_well_formed(), is_valid(request, plain), not plain.has_ties()
+  require is_valid(request, found), ties.are_real(request, found)
+  claim found.counts == plain.counts and not found.has_ties()
+
+  has_ties_means_another_table(request, plain)
+  has_ties_means_another_table(request, found)
+}
+
+proof fn untied_answers_stay_valid(request: Request, unlimited: Request, free: Answer) {
+  require request.is_well_formed(), identical(unlimited, request.without_limits())
+  require is_valid(unlimited, free), not free.has_ties(), keeps_limits(request, free.counts)
+  claim is_valid(request, free) and free.held.is_empty()
+
+  if not free.held.is_empty() {
+    (row, column) = free.held.key_at(0)
+    prove unlimited.has_cell((row, column))
+    prove free.held.get((row, column)) is none
+  }
+}
+
 // A request that's refused as impossible couldn't have been met by any table.
 pub proof fn bottlenecks_rule_out_every_table(
   request: Request,
