@@ -116,7 +116,6 @@ proof fn untied_tables_are_unique(request: Request, plain: Answer, found: Answer
   claim found.counts == plain.counts and not found.has_ties()
 
   has_ties_means_another_table(request, plain)
-  has_ties_means_another_table(request, found)
 }
 
 proof fn untied_answers_stay_valid(request: Request, unlimited: Request, free: Answer) {

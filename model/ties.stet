@@ -44,10 +44,6 @@ pub fn are_on_rings(request: Request, found: Answer) -> Bool {
   // A mark is on a ring if a path leads from its far end to a root, and on from there to its start.
   for row in 0..row_count {
     for column in 0..column_count {
-      invariant every c in 0..column {
-        found.ties[row][c] is none or can_change(request, found, row, c)
-      }
-
       if found.ties[row][column] is none { continue }
       if not share_root(inward, outward, row, row_count + column) { return false }
       proof marks_on_rings_can_change(request, found, inward, outward, row, column)
