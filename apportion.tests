@@ -1,5 +1,5 @@
 import random
-import ./solver/samples { election, lopsided_ring, possible_request }
+import ./solver/samples { election, limited_request, lopsided_ring, possible_request }
 
 fn square(weights: List<List<Int>>, total: Int) -> Request {
   totals = List.filled(weights.size, total)
@@ -117,7 +117,9 @@ test "an impossible request is refused with its reason" {
 }
 
 test "every possible request gets a valid answer, in decimals outside its ties" (seed: Int) {
-  possible = possible_request(seed, 7, each(1, 4, 1000, Int.max_value()), 5)
+  most_weight = each(1, 4, 1000, Int.max_value())
+  possible =
+    each(possible_request(seed, 7, most_weight, 5), limited_request(seed, 7, most_weight, 5))
   found = solve(possible)
   expect found.is_valid_for(possible)
 
@@ -245,7 +247,12 @@ test "the middle column's divisor is near 1, in each separate part of a table" (
     0
   }))
 
-  for block in solve(square(weights, 20)).column_divisors.chunks(5) {
+  var request = square(weights, 20)
+  if each(false, true) {
+    request.maximums = Map.of([0, 1, 5], line => ((line, line), 1))
+  }
+
+  for block in solve(request).column_divisors.chunks(5) {
     middle = block
       .map(divisor => divisor.to_float() else panic("it's within 2^50 of 1"))
       .sorted_by(value => value)[2]
@@ -254,7 +261,9 @@ test "the middle column's divisor is near 1, in each separate part of a table" (
 }
 
 test "divisors are in their lowest terms" (seed: Int) {
-  found = solve(possible_request(seed, 5, each(2, 1000), 5))
+  most_weight = each(2, 1000)
+  found =
+    solve(each(possible_request(seed, 5, most_weight, 5), limited_request(seed, 5, most_weight, 5)))
   for divisor in found.row_divisors + found.column_divisors {
     expect "{divisor.numerator.gcd(divisor.denominator)}" == "1"
   }
