@@ -1,5 +1,5 @@
 # apportion
-A Stet package that turns a table of weights into whole numbers that meet fixed row and column totals, as when council places are owed both to districts and to parties. This is known as biproportional apportionment. It also returns a divisor for each row and column, so that anyone can check a cell by hand: divide its weight by the two, and round to the nearest whole number.
+A Stet package that turns a table of weights into whole numbers that meet fixed row and column totals, as when council places are owed both to districts and to parties. This is known as biproportional apportionment. It also returns a divisor for each row and column, so that anyone can check a cell by hand: divide its weight by the two, and round to the nearest whole number. Any cell can also be given a minimum and a maximum.
 
 Add it to your program with `stet add DIR civic/apportion`, where DIR is this folder.
 
@@ -22,27 +22,93 @@ fn main() {
 ```
 So the last cell is 2980 ÷ 1200 ÷ 0.9, which is 2.76, and rounds to 3. demo/main.stet also shows a tie and a refusal, and `stet run demo/main.stet` runs it.
 
+## Minimums and maximums
+A request names just the limits that it wants, by `(row, column)`. Equal limits fix a cell. Each cell is divided and rounded as before, and then raised to its minimum or cut to its maximum.
+
+```stet
+import civic/apportion { Request }
+
+fn main() {
+  var request = Request {
+    weights: [[5200, 3100, 1500], [2100, 4400, 3900], [520, 610, 480]],
+    row_totals: [6, 6, 1],
+    column_totals: [5, 4, 4],
+  }
+
+  request.minimums[(2, 1)] = 1  // The last district's strongest list is promised a seat.
+  request.maximums[(0, 0)] = 4  // This list only has four candidates.
+  answer = apportion.solve(request)
+
+  Console.print("{answer.counts}")           // [[4, 1, 1], [1, 2, 3], [0, 1, 0]]
+  Console.print("{answer.held.keys()}")      // [(2, 1)]
+  Console.print("{answer.row_divisors}")     // [1300, 1600, 2000]
+  Console.print("{answer.column_divisors}")  // [1, 1.7, 0.9]
+}
+```
+So cell (2, 1) is 610 ÷ 2000 ÷ 1.7, which is 0.18, and is raised to 1.
+
+If the table without any limits is untied and keeps them all, that table is the answer, and no cell is held. Otherwise a held mark describes the divisors that were chosen, and others might hold fewer cells.
+
+## Settling a tie by lot
+In an answer from `solve`, a cell that's marked as tied is different in another, equally valid table, which keeps the limits too. Such cells can only change together, in a way that keeps the totals. No fixed rule picks the winner: the same request always gets the same table from one version of this package, but that isn't a fair draw. If the law calls for lots, draw one of the tied cells, give it the larger of its two counts as a minimum, and solve again until no tie is left.
+
+```stet
+import civic/apportion { Request }
+
+fn main() {
+  var request = Request { weights: [[10, 10], [10, 10]], row_totals: [5, 5], column_totals: [5, 5] }
+  var answer = apportion.solve(request)
+  while answer.has_ties() {
+    var lots = List<(Int, Int)>()
+    for row, ties in answer.ties {
+      for column, tie in ties {
+        if tie is not none { lots.push((row, column)) }
+      }
+    }
+
+    (row, column) = lots[Random.below(lots.size)]
+    gain = if answer.ties[row][column] == :rounded_down { 1 } else { 0 }
+    request.minimums[(row, column)] = answer.counts[row][column] + gain
+    answer = apportion.solve(request)
+  }
+
+  // The lot decides which cell of each row gets the 3.
+  Console.print("{answer.counts.map(row => row.sorted())}")  // [[2, 3], [2, 3]]
+}
+```
+
 ## What it takes and returns
-Weights and totals can be any Ints from 0 up. Rows and columns are numbered from 0.
+Weights, totals and limits can be any Ints from 0 up. Rows and columns are numbered from 0.
 
 | Name | What it is |
 |-|-|
 | `solve(request)` | Returns an Answer, or fails with a Problem, which prints as a sentence. |
 | `answer.counts[row][column]` | The whole numbers. |
 | `answer.row_divisors`, `answer.column_divisors` | Exact Fractions, with a `numerator`, a `denominator` and `to_float()`. Each prints as a decimal, except that a row or column with a tie may have one such as `2/3`. Use `compare` and not `==` on a Fraction that you build or work out, since it isn't reduced. |
-| `answer.ties[row][column]` | `:rounded_up` or `:rounded_down` if the quotient ends in exactly one half, and otherwise none. |
-| `answer.has_ties()` | Whether any cell is marked. |
-| `answer.is_valid_for(request)` | Checks the totals, the rounding and the marks of any Answer, including one that you build from someone else's figures, with divisors such as `Fraction(9, 10)`. It's false for a malformed request. |
-| `:impossible(bottleneck)` | The zero weights rule out every table. The Bottleneck has the `rows` and `columns` at fault, which of them are the `short_side`, and how much is `needed` and `available`. |
-| `:malformed(mistake)` | The table has the wrong shape, a number is negative, or the row and column totals have different sums. |
+| `answer.ties[row][column]` | `:rounded_up` or `:rounded_down` if the quotient ends in exactly one half and the limits allow both of its neighbors, and otherwise none. |
+| `answer.has_ties()` | Whether any cell is marked as tied. |
+| `answer.held.get((row, column))` | `:raised` if the quotient is a half or more below the cell's minimum, `:cut` if it's a half or more above its maximum, and otherwise none. |
+| `answer.is_valid_for(request)` | Checks the totals, the limits, the rounding and both kinds of mark of any Answer, including one that you build from someone else's figures, with divisors such as `Fraction(9, 10)`. Leave out `held` if no cell is. It's false for a malformed request. |
+| `:impossible(bottleneck)` | The zero weights and the limits rule out every table. The Bottleneck has the `rows` and `columns` at fault, which of them are the `short_side`, the `cells` whose limits it counts, and how much is `needed` and `available`. |
+| `:malformed(mistake)` | The table has the wrong shape, a number is negative, or the row and column totals have different sums. Or a limit is outside the table, a minimum is above its maximum, or a cell of zero weight has a minimum above 0. |
 
-**Ties.** In an answer from `solve`, a marked cell is one that's different in another, equally valid table. Marked cells can only change together, in a way that keeps the totals. The same request always gets the same table from one version of this package, so if the law calls for lots, draw them yourself.
+**Adding up a refusal.** Short rows need their totals, plus the minimums of other rows' cells in the named columns. Available to them are those columns' totals, plus the maximums of their own weighted cells in other columns. Short columns are the mirror image, and either list of lines may be empty.
 
 ## How it works
-A maximum flow first decides whether the totals can be met. Rows and columns are then scaled in turn, singly and in clusters, and single units are transferred along chains to settle what remains. Large totals are solved coarsely first, and then refined. The search uses fixed-point logarithms, and magnifies any race that's too close for them. Its last step uses exact fractions, so no float ever decides a cell.
+A maximum flow first decides whether the totals and limits can be met. Rows and columns are then scaled in turn, singly and in clusters, and single units are transferred along chains to settle what remains. Large totals are solved coarsely first, and then refined. The search uses fixed-point logarithms, and magnifies any race that's too close for them. Its last step uses exact fractions, so no float ever decides a cell. A request with limits is first solved without them, to see whether they matter.
 
 ## How long it takes
 A council's table takes under a millisecond. With random weights, 100,000 by 2 takes from 1 to 6 seconds as its totals grow, and 1,000 by 1,000 takes from 3 to 30. Weights of wildly different sizes took the thin one to 30 seconds.
+
+With limits on every cell, an ordinary table usually takes 2 to 3 times as long, and hardly any longer if it's untied and would have kept them anyway. slow/limited_times.stet times 1,000 by 1,000, with limits from loose to nearly fixed:
+
+| Counts up to | No limits | Limits on every cell |
+|-|-|-|
+| 3 | 3 seconds | 3 to 8 seconds |
+| 1,000 | 5 seconds | 7 to 16 seconds |
+| 10^12 | 16 seconds | 16 to 50 seconds, or 90 if every cell has to reach its maximum |
+
+Limits on counts of wildly different sizes cost more. The worst that was tried, 260 by 260, took 12 seconds, against 0.7 without them.
 
 **The limit is a large square table that's full of forced zeros or near ties.** There the time grows faster than the number of cells. slow/limits.stet times such tables:
 
@@ -56,28 +122,32 @@ A council's table takes under a millisecond. With random weights, 100,000 by 2 t
 The slowest table of a million cells that's been tried took 5 minutes. Divisors of such tables can also run to thousands of digits. These are measurements, and no bound is proved. `solve` has no time limit of its own, so if strangers send the requests, limit their size or call it through `tasks.isolated`.
 
 ## What's proved, checked and tested
-A valid answer is one that follows the first two rules below. The proofs cover the calls that return, and rely on the claims of the `big` package.
+A valid answer is one that follows the first three rules below. The proofs cover the calls that return, and rely on the claims of the `big` package.
 
 **Checked on every call.** `solve` checks its own result, and would panic rather than return a wrong one. It's proved that nothing it returns can break these rules:
 - Every row and column meets its total exactly.
-- Each cell is its weight divided by its two divisors and rounded, and is marked exactly when that quotient ends in one half.
-- No count is negative, and a cell of zero weight gets nothing.
-- No tie is made up: each marked cell is different in some other valid answer.
-- No tie is hidden: any other valid answer, whatever its divisors, differs only in marked cells, by one unit in the way that each mark says.
+- Each cell is its weight divided by its two divisors and rounded, then raised to its minimum or cut to its maximum.
+- A cell is marked as held exactly when its quotient is a half or more beyond a limit. Any other cell is marked as tied exactly when its quotient ends in one half.
+- No count is negative or outside its limits, and a cell of zero weight gets nothing.
+- If the table without any limits is untied and keeps them all, it's the answer, and no cell is held.
+- No tie is made up: each tied cell is different in some other valid answer.
+- No tie is hidden: any other valid answer, whatever its divisors, differs only in tied cells, by one unit in the way that each mark says.
 - `has_ties()` is true exactly when another valid answer has different counts.
-- If a request is refused as impossible, the rows and columns that it names really are short by the amounts given, and no table at all could meet it. Both lists are in ascending order, name no line twice, and stay inside the table.
+- If a request is refused as impossible, the rows and columns that it names really are short by the amounts given, its cells are just those whose limits count, and no table at all could keep its totals and limits. All three lists are in ascending order, name nothing twice, and stay inside the table.
 
 **Proved outright.**
 - A request is refused as malformed exactly when it is, and the Mistake that it's given is true of it.
-- `is_valid_for` accepts exactly the valid answers to requests that aren't malformed, so it never accepts a negative count, or a unit in a cell of zero weight. It doesn't ask whether their marked cells could really change.
+- `is_valid_for` accepts exactly the valid answers to requests that aren't malformed, so it never accepts a count that's negative or outside its limits, or a unit in a cell of zero weight. It doesn't ask whether their tied cells could really change, or whether other divisors would hold fewer cells.
 - A Fraction prints as its exact value, however many digits that takes. For the form `2/3`, it's checked on every call that reducing it loses nothing.
 
 **Only tested.**
-- Every possible request gets an answer: the search ends, and passes its checks without a panic. This is tried on generated tables of many shapes, up to 24 by 24 with numbers up to the largest Int, on sparse ones up to 200 by 200, and on one of a million cells.
+- Every possible request gets an answer: the search ends, and passes its checks without a panic. This is tried on generated tables of many shapes, up to 24 by 24 with numbers up to the largest Int, with and without limits. Without them it's also tried on sparse ones up to 200 by 200, and on one of a million cells. With them, tables of that size are in slow/limited_times.stet.
 - Long, thin tables of many kinds, with forced zeros or near ties, take at most 20 times as long as an ordinary table of their size (test/pace.stet and slow/long_pace.stet).
-- A refusal names all the separate shortages on one side, in the fewest lines. Requests up to 7 by 7 are compared with a search of every set of lines.
+- With limits on every cell, ordinary tables of 200 by 200 and 10,000 by 3 take at most 6 times as long as without (test/limited_pace.stet).
+- A refusal names all the separate shortages on one side, in the fewest lines. Requests up to 7 by 7, or 5 by 5 with limits, are compared with a search of every set of lines.
 - Divisors are in their lowest terms, are decimals outside ties, and are short in ordinary tables. The middle column's is near 1.
+- Drawing lots by minimums ends in one of the tables that tied.
 - `to_float()`, the arithmetic on Fractions, and the sentence that a Problem prints as.
-- The package builds once it's added to another program, and the example above prints what it says (test/added.sh).
+- The package builds once it's added to another program, and the examples above print what they say (test/added.sh).
 
 The proved rules are also tested without the package's own checks. Small requests are compared with a search of every table, and cells are worked out again from the divisors as they print.

@@ -1,5 +1,5 @@
 #!/bin/sh
-# Adds the package to a new program, as a user would, and runs README.md's example there. Some
+# Adds the package to a new program, as a user would, and runs README.md's examples there. Some
 # mistakes, such as an import that starts at the project's root, only show once it's been added.
 set -eu
 
@@ -10,10 +10,15 @@ cd "$program"
 
 stet new . tool empty
 stet add "$package" civic/apportion
-sed -n '/^```stet$/,/^```$/p' "$package/README.md" | grep -v '^```' > src/main.stet
+awk '/^```$/ { file = "" } file { print > file } /^```stet$/ { file = "example" ++count ".txt" }' \
+  "$package/README.md"
 
-# The example says what it prints, in the comments at the ends of its lines.
-sed -n 's|^  Console\.print(.*) *// ||p' src/main.stet > expected.txt
-test -s expected.txt
-stet run > printed.txt
-diff expected.txt printed.txt
+for example in example*.txt; do
+  cp "$example" src/main.stet
+
+  # The example says what it prints, in the comments at the ends of its lines.
+  sed -n 's|^  Console\.print(.*) *// ||p' src/main.stet > expected.txt
+  test -s expected.txt
+  stet run > printed.txt
+  diff expected.txt printed.txt
+done
