@@ -29,9 +29,9 @@ pub fn Step.reversed(self) -> Step {
 }
 
 // The count is right while the logarithms of the two divisors add up to a number from `lowest` to
-// `highest`. A count of 0 has no `highest`, and that field isn't used.
-// `can_gain` and `can_lose` are false at a limit. The fields that `room` reads come first, since a
-// search spends most of its time waiting for them.
+// `highest`. At a limit, `can_gain` or `can_lose` is false, and the range has no end on that side.
+// A count of 0 has no `highest`, and that field isn't used. The fields that `room` reads come
+// first, since a search spends most of its time waiting for them.
 pub type Cell {
   pub readonly row: Int,
   pub readonly column: Int,
