@@ -1,8 +1,7 @@
 # Notes
 
 ## Open questions about the spec
-- **May someone else's answer hold a cell that needn't be held?** Their divisors can push a quotient past a limit that the table would have kept anyway. `is_valid_for` accepts that if the cell is marked, as it does a lone marked half, since the table and the divisors are right. Refusing it would mean solving the request in order to check it.
-- **Does a refusal count a minimum of 0?** It's taken to be no limit, so its cell isn't listed. A refusal that counts no limit reads as it would without limits, even if the request has some elsewhere.
+- **What should an office get when the rounded divisors wouldn't give the seats?** The ticket rounds every divisor, but that can move a quotient onto, off or over a half, against rules 3, 4 and 7. With 1 digit, the README's first table would print 5210 ÷ 1000 ÷ 1 beside 4 seats. Refusing would break rule 9. So on just those requests, some divisors keep more digits than were asked for. Nothing but their length shows it.
 
 ## Rules that must always hold
 1. Every row and every column gets exactly its total.
@@ -13,18 +12,24 @@
 6. Every other well-formed request gets an answer, however large or lopsided its numbers.
 7. A cell is marked as raised exactly when its quotient is a half or more below its minimum, and as cut exactly when it's a half or more above its maximum.
 8. If the table without any limits is untied and keeps them all, that table is the answer, and no cell is marked as held.
+9. Asking for shorter divisors never changes a count, a mark or a refusal, so long as it's for 1 digit or more.
 
 ## Other rules
 - A quotient goes to the nearest whole number (Sainte-Laguë, or Webster). Always rounding down (D'Hondt) or up (Adams) isn't offered.
 - Weights are whole, so that an exact tie has a meaning. Multiplying every weight by 100 to clear two decimal places gives an equally valid table.
 - No fixed rule picks the winner of a tie. The same request always gets the same table from one version, but that isn't a fair draw, and a change to the search can change it.
 - `is_valid_for` accepts someone else's lone marked half, which no other table could change, and `has_ties` then reports the mark. `solve` never returns one.
+- `is_valid_for` accepts someone else's answer that holds a cell which other divisors wouldn't, if the cell is marked.
+- `is_valid_for` doesn't ask how long the divisors are, whatever digits the request wants.
 - A tie's divisors may be fractions, even where decimals would do: weights `[[3, 1], [3, 1]]` with totals of 1 get row divisors of `20/3`.
 - Row totals and column totals that add up to different sums make a request malformed, and not impossible.
 - A request is malformed, and the cell is named, if a limit is negative or outside the table, a minimum is above its maximum, or a cell of zero weight has a minimum above 0. A zero weight's maximum is harmless. Limits that clash with a total make it impossible, and not malformed.
 - An impossible request names either the rows that are short or the columns that are, whichever takes fewer lines to explain, and the rows if they take as many. Separate shortages on that side are reported together.
 - Short rows need their totals, plus the minimums of other rows' cells in the named columns. Available to them are those columns' totals, plus the maximums of their own weighted cells in other columns, each of which must have one. Short columns are the mirror image, and either list of lines may be empty. The refusal lists the cells whose limits it counts, row by row, and its sentence says that limits are involved.
+- A refusal doesn't count or list a minimum of 0. One that counts no limit reads as it would without limits, even if the request has some elsewhere.
 - A total may be 0, and a table may have no rows or no columns. Such a line still gets a positive divisor.
 - Divisors are scaled so that the middle column's is near 1, in each part of the table that shares no weighted cell with the rest. A row's then reads as about the weight that earns one unit. They're short in ordinary tables, but not always the shortest possible.
+- A request that asks for digits gets the divisors that it would get without asking, each rounded to that many significant digits with a half going up, whenever those still give every count and mark. Otherwise each divisor is rounded as far toward that as its own cells allow, and those of a row or column with a tie stay exact. No other divisors are searched for, though shorter ones may exist.
+- A request for fewer than 1 digit is malformed, even if it's also impossible, and no answer is valid for it. Any other mistake in it is named first.
 - A held mark describes the divisors that were chosen. Where limits change the table or settle a tie, other divisors might hold fewer cells, or different ones.
 - A cell with a positive weight can get nothing, unless it's given a minimum.
