@@ -23,6 +23,29 @@ pub fn short_between(low: Fraction, high: Fraction, preferred: Fraction) -> Frac
   }
 }
 
+// Rounds to that many significant digits, with a half going up. The result is in its lowest terms.
+// The time grows with `digits`, however short the value is.
+pub fn rounded(value: Fraction, digits: Int) -> Fraction {
+  require digits >= 1
+
+  unit = power_of_ten(leading_place(value) - digits + 1)
+  multiple = nearest(value.over(unit))
+  Fraction { numerator: multiple.mul(unit.numerator), denominator: unit.denominator }.reduced()
+}
+
+// Returns how many significant digits a value has, or none if they'd never end.
+pub fn significant_digits(value: Fraction) -> Int? {
+  printed = "{value}"
+  if printed.has('/') { none } else { printed.replace(".", "").trim_chars("0").size }
+}
+
+// Returns the exponent of the largest power of ten that isn't above the value.
+fn leading_place(value: Fraction) -> Int {
+  // The logarithm finds the nearest power, but can't always tell which side of it the value is on.
+  place = Int((logarithm.of_fraction(value) + log_of_ten / 2).floor_div(log_of_ten))
+  if value.compare(power_of_ten(place)) < 0 { place - 1 } else { place }
+}
+
 fn eighth_of_the_way(from: Fraction, to: Fraction) -> Fraction {
   Fraction {
     numerator: from.numerator
@@ -36,7 +59,10 @@ fn eighth_of_the_way(from: Fraction, to: Fraction) -> Fraction {
 const log_of_ten = logarithm.of_int(10)
 
 fn power_of_ten_above(value: Fraction) -> Fraction {
-  exponent = Int(logarithm.of_fraction(value).floor_div(log_of_ten)) + 1
+  power_of_ten(Int(logarithm.of_fraction(value).floor_div(log_of_ten)) + 1)
+}
+
+fn power_of_ten(exponent: Int) -> Fraction {
   ten = Nat.from_u64(10)
   Fraction { numerator: ten.pow(max(exponent, 0)), denominator: ten.pow(max(-exponent, 0)) }
 }
