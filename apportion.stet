@@ -11,6 +11,7 @@ import ./model/ties
 import ./solver/divisors
 import ./solver/draft { Draft }
 import ./solver/feasibility
+import ./solver/rounding
 import ./solver/transfer
 
 pub type Limits = request.Limits
@@ -36,7 +37,8 @@ pub Problem is Shown {
 }
 
 // Returns the table of whole numbers and its divisors. If several tables tie, it returns one of
-// them, and marks the cells in which they differ.
+// them, and marks the cells in which they differ. A divisor keeps more than `divisor_digits` where
+// rounding it would make a cell come out wrong by hand.
 pub fn solve(wanted: Request) -> Answer fails Problem {
   claim if succeeds {
     answer.meets_totals(wanted, result.counts) and result.is_explained_by_divisors(wanted)
@@ -58,6 +60,14 @@ pub fn solve(wanted: Request) -> Answer fails Problem {
   claim if fails :impossible(reason) { reason.is_real(wanted) }
 
   if wanted.mistake() is some(mistake) { fail :malformed(mistake) }
+  if wanted.divisor_digits is some(digits) {
+    return rounding.round_divisors(
+      wanted,
+      solve(Request { ..wanted, divisor_digits: none }),
+      digits,
+    )
+  }
+
   if feasibility.find_bottleneck(wanted) is some(reason) { fail :impossible(reason) }
 
   // A search with limits may leave a quotient past one that the table would have kept anyway, so

@@ -1,13 +1,15 @@
 // What a caller asks for, and the mistakes that a request can have.
 
 // `weights[row][column]` is a cell's weight. Rows and columns are numbered from 0. `minimums` and
-// `maximums` have just the cells that are limited, by `(row, column)`.
+// `maximums` have just the cells that are limited, by `(row, column)`. `divisor_digits` is how many
+// significant digits to round the divisors to, as far as they'd still give every count and mark.
 pub data Request {
   weights: List<List<Int>>,
   row_totals: List<Int>,
   column_totals: List<Int>,
   minimums: Map<(Int, Int), Int> = Map(),
   maximums: Map<(Int, Int), Int> = Map(),
+  divisor_digits: Int? = none,
 }
 
 // A cell that was given no minimum has one of 0.
@@ -18,7 +20,12 @@ pub fn Limits.allow(self, count: Int) -> Bool { @minimum <= count <= (@maximum e
 pub fn Request.has_limits(self) -> Bool { not (@minimums.is_empty() and @maximums.is_empty()) }
 
 pub fn Request.without_limits(self) -> Request {
-  Request { weights: @weights, row_totals: @row_totals, column_totals: @column_totals }
+  Request {
+    weights: @weights,
+    row_totals: @row_totals,
+    column_totals: @column_totals,
+    divisor_digits: @divisor_digits,
+  }
 }
 
 pub fn Request.limits_at(self, row: Int, column: Int) -> Limits {
@@ -39,6 +46,7 @@ pub type Mistake =
   | negative_limit(Int, Int)
   | minimum_above_maximum(Int, Int)
   | minimum_without_weight(Int, Int)
+  | too_few_digits(Int)
 
 pub Mistake is Shown {
   fn text(self) -> Text {
@@ -57,6 +65,8 @@ pub Mistake is Shown {
         "the minimum in row {row}, column {column} is above its maximum"
       :minimum_without_weight(row, column) =>
         "the minimum in row {row}, column {column} is above 0, but its weight is zero"
+      :too_few_digits(digits) =>
+        "a divisor needs at least 1 significant digit, but the request asks for {digits}"
     }
   }
 }
@@ -75,6 +85,7 @@ pub spec fn Request.is_well_formed(self) -> Bool {
     and every total in @column_totals { total >= 0 }
     and @row_totals.sum() == @column_totals.sum()
     and @has_sound_limits()
+    and (@divisor_digits else 1) >= 1
 }
 
 spec fn Request.has_sound_limits(self) -> Bool {
@@ -113,6 +124,7 @@ pub spec fn Request.has_mistake(self, mistake: Mistake) -> Bool {
     :minimum_without_weight(row, column) => (@minimums.get((row, column)) else 0) > 0
       and 0 <= row < @weights.size
       and @weights[row].get(column) == 0
+    :too_few_digits(digits) => @divisor_digits == digits and digits < 1
   }
 }
 
@@ -137,7 +149,9 @@ pub fn Request.mistake(self) -> Mistake? {
   rows = wide_sum(@row_totals)
   columns = wide_sum(@column_totals)
   if rows != columns { return :totals_differ(rows, columns) }
-  @mistake_in_limits()
+  if @mistake_in_limits() is some(mistake) { return mistake }
+  if @divisor_digits is some(digits) and digits < 1 { return :too_few_digits(digits) }
+  none
 }
 
 fn Request.mistake_in_limits(self) -> Mistake? {

@@ -76,6 +76,15 @@ test "the printed divisors and the limits give every cell, and every held mark" 
   )
 }
 
+test "so do divisors that were asked to be short" (seed: Int) {
+  (most_weight, most_count) = each((3, 5), (1000, 5), (Int.max_value(), 1_000_000))
+  request = each(
+    possible_request(seed, 5, most_weight, most_count),
+    limited_request(seed, 5, most_weight, most_count),
+  )
+  expect_printed_divisors_to_give_the_cells(Request { ..request, divisor_digits: each(1..=3) })
+}
+
 test "divisors that need many digits print all of them" {
   most = Int.max_value()
   weights: List<List<Int>> = each([[most, 1], [1, 1]], [[1, 1], [1, 1]], [[1, most], [0, 1]])
