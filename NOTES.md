@@ -29,7 +29,7 @@
 - A refusal doesn't count or list a minimum of 0. One that counts no limit reads as it would without limits, even if the request has some elsewhere.
 - A total may be 0, and a table may have no rows or no columns. Such a line still gets a positive divisor.
 - Divisors are scaled so that the middle column's is near 1, in each part of the table that shares no weighted cell with the rest. A row's then reads as about the weight that earns one unit. They're short in ordinary tables, but not always the shortest possible.
-- A request that asks for digits gets the divisors that it would get without asking, each rounded to that many significant digits with a half going up, whenever those still give every count and mark. Otherwise each divisor is rounded as far toward that as its own cells allow, and those of a row or column with a tie stay exact. No other divisors are searched for, though shorter ones may exist.
+- A request that asks for digits gets the divisors that it would get without asking, each rounded to that many significant digits with a half going up, whenever those still give every count and mark. Otherwise they're rounded one at a time, rows before columns, until each that's left would make one of its cells come out wrong. Those stay as they are, at their full length, as does that of any row or column with a tie. No other divisors are searched for, though shorter ones may exist.
 - A request for fewer than 1 digit is malformed, even if it's also impossible, and no answer is valid for it. Any other mistake in it is named first.
 - A held mark describes the divisors that were chosen. Where limits change the table or settle a tie, other divisors might hold fewer cells, or different ones.
 - A cell with a positive weight can get nothing, unless it's given a minimum.

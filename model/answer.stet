@@ -141,17 +141,37 @@ fn check_cells(request: Request, found: Answer) -> Bool {
     and every cell, _ in found.held { request.has_cell(cell) }
     and every row in 0..row_count {
       every column in 0..column_count {
-        check_cell(
-          request.weights[row][column],
+        found.cell_follows(
+          request,
+          row,
+          column,
           found.row_divisors[row],
           found.column_divisors[column],
-          request.limits_at(row, column),
-          found.counts[row][column],
-          found.ties[row][column],
-          found.held.get((row, column)),
         )
       }
     }
+}
+
+// Whether one cell's count and marks would be right with these two divisors.
+pub fn Answer.cell_follows(
+  self,
+  request: Request,
+  row: Int,
+  column: Int,
+  row_divisor: Fraction,
+  column_divisor: Fraction,
+) -> Bool {
+  proved require request.is_well_formed()
+
+  check_cell(
+    request.weights[row][column],
+    row_divisor,
+    column_divisor,
+    request.limits_at(row, column),
+    @counts[row][column],
+    @ties[row][column],
+    @held.get((row, column)),
+  )
 }
 
 fn has_shape<T>(cells: [List<T>], row_count: Int, column_count: Int) -> Bool {

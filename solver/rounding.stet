@@ -1,6 +1,7 @@
 // Rounds an answer's divisors for publication, as far as they still give every count and mark.
 
 import ../model/answer { Answer }
+import ../model/fraction { Fraction }
 import ../model/request { Request }
 import ./decimals
 
@@ -16,5 +17,41 @@ pub fn round_divisors(request: Request, take found: Answer, digits: Int) -> Answ
     column_divisors: found.column_divisors.map(divisor => decimals.rounded(divisor, digits)),
   }
 
-  if all_rounded.is_valid_for(request) { all_rounded } else { found }
+  if all_rounded.is_valid_for(request) { return all_rounded }
+  round_line_by_line(request, found, all_rounded)
+}
+
+// Takes one rounded divisor at a time, wherever the answer stays valid. One can make room for
+// another, so this goes on until none is left that fits.
+fn round_line_by_line(request: Request, take found: Answer, all_rounded: Answer) -> Answer {
+  loop {
+    var has_changed = false
+    for row, divisor in all_rounded.row_divisors {
+      if divisor != found.row_divisors[row] and fits_row(request, found, row, divisor) {
+        found.row_divisors[row] = divisor
+        has_changed = true
+      }
+    }
+
+    for column, divisor in all_rounded.column_divisors {
+      if divisor != found.column_divisors[column] and fits_column(request, found, column, divisor) {
+        found.column_divisors[column] = divisor
+        has_changed = true
+      }
+    }
+
+    if not has_changed { return found }
+  }
+}
+
+fn fits_row(request: Request, found: Answer, row: Int, divisor: Fraction) -> Bool {
+  every column, across in found.column_divisors {
+    found.cell_follows(request, row, column, divisor, across)
+  }
+}
+
+fn fits_column(request: Request, found: Answer, column: Int, divisor: Fraction) -> Bool {
+  every row, across in found.row_divisors {
+    found.cell_follows(request, row, column, across, divisor)
+  }
 }

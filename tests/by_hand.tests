@@ -1,7 +1,7 @@
 // Checks answers as a reader would: from the divisors as they print, with none of the package's own
 // arithmetic.
 
-import apportion { Fraction, Request, Tie }
+import apportion { Answer, Fraction, Request, Tie }
 import big { Nat }
 import system
 import ../solver/samples { limited_request, possible_request }
@@ -83,6 +83,46 @@ test "so do divisors that were asked to be short" (seed: Int) {
     limited_request(seed, 5, most_weight, most_count),
   )
   expect_printed_divisors_to_give_the_cells(Request { ..request, divisor_digits: each(1..=3) })
+}
+
+// Rounds as a clerk would: writes the divisor out, and looks at the first digit that's dropped.
+fn round_on_paper(divisor: Fraction, digits: Int) -> Fraction {
+  (top, bottom) = read_back("{divisor}")
+  scale = number("1" + "0".repeat("{bottom}".size + digits))
+  division = top.mul(scale).div_rem(bottom) else panic("a denominator doesn't print as zero")
+  written = "{division.quotient}"
+  kept = number(written[..digits]).add(number(if written[digits] >= '5' { "1" } else { "0" }))
+  numerator = number("{kept}" + "0".repeat(written.size - digits))
+  Fraction { numerator, denominator: scale }.reduced()
+}
+
+// The rows' divisors come first.
+fn with_divisors(found: Answer, divisors: [Fraction]) -> Answer {
+  row_count = found.counts.size
+  Answer { ..found, row_divisors: divisors[..row_count], column_divisors: divisors[row_count..] }
+}
+
+test "each divisor is rounded as asked, unless a cell would then come out wrong" (seed: Int) {
+  (most_weight, most_count) = each((3, 3), (1000, 3), (Int.max_value(), 50))
+  request = each(
+    possible_request(seed, 5, most_weight, most_count),
+    limited_request(seed, 5, most_weight, most_count),
+  )
+  digits = each(1..=3)
+  plain = apportion.solve(request)
+  found = apportion.solve(Request { ..request, divisor_digits: digits })
+
+  exact = plain.row_divisors + plain.column_divisors
+  asked = exact.map(divisor => round_on_paper(divisor, digits))
+  given = found.row_divisors + found.column_divisors
+  if with_divisors(plain, asked).is_valid_for(request) { expect given == asked }
+  for line, divisor in given {
+    if divisor == asked[line] { continue }
+
+    var one_more = copy given
+    one_more[line] = asked[line]
+    expect divisor == exact[line] and not with_divisors(plain, one_more).is_valid_for(request)
+  }
 }
 
 test "divisors that need many digits print all of them" {

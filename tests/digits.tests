@@ -116,10 +116,52 @@ test "a divisor isn't rounded if a cell would then come out wrong" {
   expect divisors(council, 1) == "[1400, 1300, 1200] [1, 1, 0.9]"
 }
 
+test "the other divisors are still rounded" {
+  request = Request {
+    weights: [[4510, 7150, 7060], [8620, 7410, 3280], [4220, 2440, 5680]],
+    row_totals: [2, 7, 9],
+    column_totals: [8, 5, 5],
+  }
+
+  // 7060 ÷ 13000 ÷ 1.1 would round to 0, and that cell has 1.
+  expect divisors(request, none) == "[12500, 3100, 1550] [0.75, 1, 1.1]"
+  expect divisors(request, 2) == "[12500, 3100, 1600] [0.75, 1, 1.1]"
+}
+
+test "rounding a column's divisor can make room for a row's" {
+  request = Request {
+    weights: [[7700, 8980, 4060], [6800, 5120, 4120], [8890, 8560, 8100]],
+    row_totals: [8, 11, 9],
+    column_totals: [9, 10, 9],
+  }
+
+  expect divisors(request, none) == "[2550, 1470, 2920] [1.21, 1, 0.797]"
+  expect divisors(request, 2) == "[2550, 1470, 2900] [1.21, 1, 0.8]"
+}
+
+test "two divisors are rounded together, though neither could be alone" {
+  request = Request { weights: [[3, 5], [19, 7]], row_totals: [7, 4], column_totals: [3, 8] }
+  expect divisors(request, none) == "[2.5, 10] [1, 0.34]"
+  expect divisors(request, 1) == "[3, 10] [1, 0.3]"
+}
+
+test "a line outside a tie is rounded" {
+  request = Request {
+    weights: [[20, 4, 7], [18, 6, 13], [10, 4, 4]],
+    row_totals: [8, 4, 5],
+    column_totals: [3, 10, 4],
+  }
+
+  expect divisors(request, none) == "[800/207, 240/23, 5.4] [3.45, 0.23, 1]"
+  expect divisors(request, 1) == "[800/207, 240/23, 5] [3.45, 0.23, 1]"
+}
+
 test "a tie's divisors stay exact, however many digits are asked for" {
   request = Request { weights: [[1, 1], [1, 1]], row_totals: [3, 3], column_totals: [3, 3] }
   expect divisors(request, each(1, 3, 1_000_000_000, Int.max_value())) == "[2/3, 2/3] [1, 1]"
 }
+
+type Digits = Int where it >= 1
 
 test "digits change no count or mark" (seed: Int, digits: Digits) {
   most_weight = each(3, 1000)
@@ -127,5 +169,3 @@ test "digits change no count or mark" (seed: Int, digits: Digits) {
     each(possible_request(seed, 5, most_weight, 9), limited_request(seed, 5, most_weight, 9))
   _ = divisors(request, each(1, digits))
 }
-
-type Digits = Int where it >= 1
