@@ -1,0 +1,25 @@
+// Asking for digits should add little to the time, however many are asked for.
+
+import apportion { Request }
+import ./limited_pace { request, time_to_solve }
+import ./pace
+
+// These take up to about 1.2 times as long. The rest allows for a busy machine, and for the table
+// being turned.
+const most_times_slower = 3
+
+fn main() -> u8 {
+  var slow_count = 0
+  for plain in [
+    request(:narrow, 200, 200, 1000),
+    request(:loose, 10_000, 3, 1000).without_limits(),
+  ] {
+    usual = time_to_solve(plain)
+    for digits in [1, 4, 7, Int.max_value()] {
+      wanted = Request { ..plain, divisor_digits: digits }
+      slow_count += pace.count_slow("{digits} digits", wanted, usual * most_times_slower)
+    }
+  }
+
+  if slow_count == 0 { 0 } else { 1 }
+}
