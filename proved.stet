@@ -130,6 +130,22 @@ proof fn untied_answers_stay_valid(request: Request, unlimited: Request, free: A
   }
 }
 
+// Asking for digits never changes who gets what, any mark, or whether and why a request is refused.
+pub fn digits_change_only_divisors(request: Request, digits: Int) -> ProofOnly<Bool> {
+  require request.divisor_digits is none, digits >= 1
+  claim result
+
+  asking = Request { ..request, divisor_digits: digits }
+  prove identical(Request { ..asking, divisor_digits: none }, request)
+  plain = apportion.solve(request) catch refusal {
+    _ = apportion.solve(asking) catch problem { return proof_only(problem == refusal) }
+    return proof_only(false)
+  }
+
+  found = apportion.solve(asking) catch _ { return proof_only(false) }
+  proof_only(found.has_same_cells(plain))
+}
+
 // A request that's refused as impossible couldn't have been met by any table.
 pub proof fn bottlenecks_rule_out_every_table(
   request: Request,

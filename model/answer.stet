@@ -33,6 +33,11 @@ pub fn Answer.has_ties(self) -> Bool {
   @ties.any(row => row.any(tie => tie is not none))
 }
 
+// Whether two answers differ in nothing but their divisors.
+pub spec fn Answer.has_same_cells(self, other: Answer) -> Bool {
+  @counts == other.counts and @ties == other.ties and identical(@held, other.held)
+}
+
 pub spec fn meets_totals(request: Request, counts: [List<Int>]) -> Bool {
   request.fits(counts)
     and every row, total in request.row_totals { counts[row].sum() == total }

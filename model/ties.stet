@@ -29,6 +29,15 @@ pub spec fn count_at(counts: [List<Int>], row: Int, column: Int) -> Int {
   if 0 <= row < counts.size { counts[row].get(column) else 0 } else { 0 }
 }
 
+// Whether ties are real has nothing to do with the divisors, or the digits that were asked for.
+pub proof fn stay_real(request: Request, found: Answer, asking: Request, rounded: Answer) {
+  require identical(request, Request { ..asking, divisor_digits: none })
+  require are_real(request, found), rounded.has_same_cells(found)
+  claim are_real(asking, rounded)
+
+  prove every other: Answer { is_valid(request, other) == is_valid(asking, other) }
+}
+
 // Checks that every marked cell is on a ring, in time that's proportional to the size of the table.
 pub fn are_on_rings(request: Request, found: Answer) -> Bool {
   proved require request.is_well_formed(), is_valid(request, found)
