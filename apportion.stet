@@ -131,7 +131,5 @@ proof fn free_answer_still_stands(plain: Request, found: Answer, asking: Request
 
   prove every free: Answer {
     if ties.are_real(plain.without_limits(), free) { ties.are_real(asking.without_limits(), free) }
-  } by {
-    ties.stay_real(plain.without_limits(), free, asking.without_limits(), free)
   }
 }

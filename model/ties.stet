@@ -34,8 +34,6 @@ pub proof fn stay_real(request: Request, found: Answer, asking: Request, rounded
   require identical(request, Request { ..asking, divisor_digits: none })
   require are_real(request, found), rounded.has_same_cells(found)
   claim are_real(asking, rounded)
-
-  prove every other: Answer { is_valid(request, other) == is_valid(asking, other) }
 }
 
 // Checks that every marked cell is on a ring, in time that's proportional to the size of the table.
