@@ -36,8 +36,8 @@ fn request(pattern: Pattern, rows: Size, columns: Size, most_count: Int) -> Requ
   Request { weights, row_totals, column_totals }
 }
 
-fn run(pattern: Pattern, rows: Size, columns: Size, most_count: Int) {
-  wanted = request(pattern, rows, columns, most_count)
+fn run(pattern: Pattern, rows: Size, columns: Size, most_count: Int, digits: Int? = none) {
+  wanted = Request { ..request(pattern, rows, columns, most_count), divisor_digits: digits }
   start = Clock.monotonic()
   answer = apportion.solve(wanted)
   Console.print("{pattern}, {rows} by {columns}: {Clock.monotonic() - start}")
@@ -46,6 +46,7 @@ fn run(pattern: Pattern, rows: Size, columns: Size, most_count: Int) {
 
 fn main() {
   run(:varied, 1000, 1000, 3)
+  run(:varied, 1000, 1000, 3, digits: 4)
   run(:varied, 100_000, 3, 1)
   run(:varied, 100, 100, 10_000_000_000_000_000)
   run(:equal, 500, 500, 1)
