@@ -1,7 +1,7 @@
 # Notes
 
 ## Open questions about the spec
-- **What should an office get when the rounded divisors wouldn't give the seats?** The ticket rounds every divisor, but that can move a quotient onto, off or over a half, against rules 3, 4 and 7. With 1 digit, the README's first table would print 5210 ÷ 1000 ÷ 1 beside 4 seats. Refusing would break rule 9. So on just those requests, some divisors keep more digits than were asked for. Nothing but their length shows it.
+- **What should an office get when the rounded divisors wouldn't give the seats?** The ticket rounds every divisor, but that can move a quotient onto, off or over a half, against rules 3, 4 and 7. With 1 digit, the README's first table would print 5210 ÷ 1000 ÷ 1 beside 4 seats. Refusing would break rule 9. So on just those requests, some divisors keep more digits than were asked for. Nothing but their length shows it. It's the usual case: of 461 random tables of 9 by 8 that had a divisor of more than 3 digits, 404 still had one after asking for 3. A search for other divisors might shorten more, but they wouldn't be today's rounded, and short ones don't always exist.
 
 ## Rules that must always hold
 1. Every row and every column gets exactly its total.

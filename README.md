@@ -49,6 +49,31 @@ So cell (2, 1) is 610 ÷ 2000 ÷ 1.7, which is 0.18, and is raised to 1.
 
 If the table without any limits is untied and keeps them all, that table is the answer, and no cell is held. Otherwise a held mark describes the divisors that were chosen, and others might hold fewer cells.
 
+## Rounding the divisors for publication
+`divisor_digits` asks for each divisor to be rounded to that many significant digits, from 1 up, with a half going up. It never changes a count, a mark or a refusal.
+
+```stet
+import civic/apportion { Request }
+
+fn main() {
+  var request = Request {
+    weights: [[1160, 1300, 1970], [1570, 8810, 5910], [4830, 22350, 8080]],
+    row_totals: [3, 7, 13],
+    column_totals: [3, 13, 7],
+  }
+
+  Console.print("{apportion.solve(request).column_divisors}")  // [1.236, 1, 0.9]
+
+  request.divisor_digits = 3
+  Console.print("{apportion.solve(request).column_divisors}")  // [1.24, 1, 0.9]
+
+  // 1.2 won't do: 4830 ÷ 2620 ÷ 1.2 would round to 2, and that cell has 1.
+  request.divisor_digits = 2
+  Console.print("{apportion.solve(request).column_divisors}")  // [1.236, 1, 0.9]
+}
+```
+**A divisor can stay longer than you asked,** because the divisors as they print always give every count and mark. If rounding them all would break that, they're rounded one at a time, and any that would make a cell come out wrong is left as it is. So don't shorten it by hand. This is common, since the divisors were already chosen to be short: in random tables of 9 by 8, about 4 in 10 kept a divisor of more than 3 digits when asked for 3, and 1 in 20 kept one of more than 4 when asked for 4. A tie needs an exact half, so its divisors nearly always stay, even one such as `2/3`.
+
 ## Settling a tie by lot
 In an answer from `solve`, a cell that's marked as tied is different in another, equally valid table, which keeps the limits too. Such cells can only change together, in a way that keeps the totals. No fixed rule picks the winner: the same request always gets the same table from one version of this package, but that isn't a fair draw. If the law calls for lots, draw one of the tied cells, give it the larger of its two counts as a minimum, and solve again until no tie is left.
 
@@ -88,14 +113,14 @@ Weights, totals and limits can be any Ints from 0 up. Rows and columns are numbe
 | `answer.ties[row][column]` | `:rounded_up` or `:rounded_down` if the quotient ends in exactly one half and the limits allow both of its neighbors, and otherwise none. |
 | `answer.has_ties()` | Whether any cell is marked as tied. |
 | `answer.held.get((row, column))` | `:raised` if the quotient is a half or more below the cell's minimum, `:cut` if it's a half or more above its maximum, and otherwise none. |
-| `answer.is_valid_for(request)` | Checks the totals, the limits, the rounding and both kinds of mark of any Answer, including one that you build from someone else's figures, with divisors such as `Fraction(9, 10)`. Leave out `held` if no cell is. It's false for a malformed request. |
+| `answer.is_valid_for(request)` | Checks the totals, the limits, the rounding and both kinds of mark of any Answer, including one that you build from someone else's figures, with divisors such as `Fraction(9, 10)`. Leave out `held` if no cell is. It doesn't ask how long the divisors are. It's false for a malformed request. |
 | `:impossible(bottleneck)` | The zero weights and the limits rule out every table. The Bottleneck has the `rows` and `columns` at fault, which of them are the `short_side`, the `cells` whose limits it counts, and how much is `needed` and `available`. |
-| `:malformed(mistake)` | The table has the wrong shape, a number is negative, or the row and column totals have different sums. Or a limit is outside the table, a minimum is above its maximum, or a cell of zero weight has a minimum above 0. |
+| `:malformed(mistake)` | The table has the wrong shape, a number is negative, or the row and column totals have different sums. Or a limit is outside the table, a minimum is above its maximum, or a cell of zero weight has a minimum above 0. Or `divisor_digits` is below 1. |
 
 **Adding up a refusal.** Short rows need their totals, plus the minimums of other rows' cells in the named columns. Available to them are those columns' totals, plus the maximums of their own weighted cells in other columns. Short columns are the mirror image, and either list of lines may be empty.
 
 ## How it works
-A maximum flow first decides whether the totals and limits can be met. Rows and columns are then scaled in turn, singly and in clusters, and single units are transferred along chains to settle what remains. Large totals are solved coarsely first, and then refined. The search uses fixed-point logarithms, and magnifies any race that's too close for them. Its last step uses exact fractions, so no float ever decides a cell. A request with limits is first solved without them, to see whether they matter.
+A maximum flow first decides whether the totals and limits can be met. Rows and columns are then scaled in turn, singly and in clusters, and single units are transferred along chains to settle what remains. Large totals are solved coarsely first, and then refined. The search uses fixed-point logarithms, and magnifies any race that's too close for them. Its last step uses exact fractions, so no float ever decides a cell. A request with limits is first solved without them, to see whether they matter. Divisors are rounded last, once the table is settled.
 
 ## How long it takes
 A council's table takes under a millisecond. With random weights, 100,000 by 2 takes from 1 to 6 seconds as its totals grow, and 1,000 by 1,000 takes from 3 to 30. Weights of wildly different sizes took the thin one to 30 seconds.
@@ -109,6 +134,8 @@ With limits on every cell, an ordinary table usually takes 2 to 3 times as long,
 | 10^12 | 16 seconds | 16 to 50 seconds, or 90 if every cell has to reach its maximum |
 
 Limits on counts of wildly different sizes cost more. The worst that was tried, 260 by 260, took 12 seconds, against 0.7 without them.
+
+Asking for digits added up to about a fifth to the time, on tables of up to a million cells.
 
 **The limit is a large square table that's full of forced zeros or near ties.** There the time grows faster than the number of cells. slow/limits.stet times such tables:
 
@@ -138,6 +165,7 @@ A valid answer is one that follows the first three rules below. The proofs cover
 **Proved outright.**
 - A request is refused as malformed exactly when it is, and the Mistake that it's given is true of it.
 - `is_valid_for` accepts exactly the valid answers to requests that aren't malformed, so it never accepts a count that's negative or outside its limits, or a unit in a cell of zero weight. It doesn't ask whether their tied cells could really change, or whether other divisors would hold fewer cells.
+- Asking for 1 digit or more changes no count and no mark, nor whether or why a request is refused. Rounding the divisors leaves the answer valid, so all the rules above hold with them too.
 - A Fraction prints as its exact value, however many digits that takes. For the form `2/3`, it's checked on every call that reducing it loses nothing.
 
 **Only tested.**
@@ -146,6 +174,8 @@ A valid answer is one that follows the first three rules below. The proofs cover
 - With limits on every cell, ordinary tables of 200 by 200 and 10,000 by 3 take at most 6 times as long as without (test/limited_pace.stet).
 - A refusal names all the separate shortages on one side, in the fewest lines. Requests up to 7 by 7, or 5 by 5 with limits, are compared with a search of every set of lines.
 - Divisors are in their lowest terms, are decimals outside ties, and are short in ordinary tables. The middle column's is near 1.
+- When digits are asked for, every divisor is rounded as described if that leaves the answer valid. Otherwise each is either rounded so, or unchanged because rounding it too would make the answer invalid. This is compared with rounding the printed digits, on tables up to 5 by 5.
+- Asking for digits, however many, takes at most 3 times as long on tables of 200 by 200 and 10,000 by 3 (test/digits_pace.stet).
 - Drawing lots by minimums ends in one of the tables that tied.
 - `to_float()`, the arithmetic on Fractions, and the sentence that a Problem prints as.
 - The package builds once it's added to another program, and the examples above print what they say (test/added.sh).
