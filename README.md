@@ -149,7 +149,7 @@ Asking for digits added up to about a fifth to the time, on tables of up to a mi
 The slowest table of a million cells that's been tried took 5 minutes. Divisors of such tables can also run to thousands of digits. These are measurements, and no bound is proved. `solve` has no time limit of its own, so if strangers send the requests, limit their size or call it through `tasks.isolated`.
 
 ## What's proved, checked and tested
-A valid answer is one that follows the first three rules below. The proofs cover the calls that return, and rely on the claims of the `big` package.
+A valid answer is one that follows the first three rules below. The proofs cover every answer and refusal that `solve` gives, but that it always gives one is only tested. They rely on the claims of the `big` package.
 
 **Checked on every call.** `solve` checks its own result, and would panic rather than return a wrong one. It's proved that nothing it returns can break these rules:
 - Every row and column meets its total exactly.
@@ -160,23 +160,24 @@ A valid answer is one that follows the first three rules below. The proofs cover
 - No tie is made up: each tied cell is different in some other valid answer.
 - No tie is hidden: any other valid answer, whatever its divisors, differs only in tied cells, by one unit in the way that each mark says.
 - `has_ties()` is true exactly when another valid answer has different counts.
-- If a request is refused as impossible, the rows and columns that it names really are short by the amounts given, its cells are just those whose limits count, and no table at all could keep its totals and limits. All three lists are in ascending order, name nothing twice, and stay inside the table.
+- If a request is refused as impossible, the rows and columns that it names really are short by the amounts given, its cells are just those whose limits count, and no table at all could keep its totals and limits. Its rows, columns and cells are each listed once, in ascending order, and are inside the table.
+- These rules hold for rounded divisors too. A rounded divisor is checked before it's used, and if it fails, the longer one is kept.
 
 **Proved outright.**
-- A request is refused as malformed exactly when it is, and the Mistake that it's given is true of it.
-- `is_valid_for` accepts exactly the valid answers to requests that aren't malformed, so it never accepts a count that's negative or outside its limits, or a unit in a cell of zero weight. It doesn't ask whether their tied cells could really change, or whether other divisors would hold fewer cells.
-- Asking for 1 digit or more changes no count and no mark, nor whether or why a request is refused. Rounding the divisors leaves the answer valid, so all the rules above hold with them too.
+- Every malformed request is refused as malformed, and no other is. The request really has the mistake that's named.
+- `is_valid_for` accepts exactly the valid answers to requests that aren't malformed, so it never accepts a count that's negative or outside its limits, or a unit in a cell of zero weight. It doesn't ask whether other divisors would hold fewer cells, or whether a tied cell could really change. So `has_ties()` can be true of someone else's answer when there's no other table.
+- Asking for 1 digit or more changes no count and no mark, nor whether or why a request is refused.
 - A Fraction prints as its exact value, however many digits that takes. For the form `2/3`, it's checked on every call that reducing it loses nothing.
 
 **Only tested.**
-- Every possible request gets an answer: the search ends, and passes its checks without a panic. This is tried on generated tables of many shapes, up to 24 by 24 with numbers up to the largest Int, with and without limits. Without them it's also tried on sparse ones up to 200 by 200, and on one of a million cells. With them, tables of that size are in slow/limited_times.stet.
+- Every request that's neither malformed nor impossible gets an answer: the search ends, and passes its checks without a panic. This is tried on generated tables of many shapes, up to 24 by 24 with numbers up to the largest Int, with and without limits. Without them it's also tried on sparse ones up to 200 by 200, and on one of a million cells. With them, tables of that size are in slow/limited_times.stet.
 - Long, thin tables of many kinds, with forced zeros or near ties, take at most 20 times as long as an ordinary table of their size (test/pace.stet and slow/long_pace.stet).
-- With limits on every cell, ordinary tables of 200 by 200 and 10,000 by 3 take at most 6 times as long as without (test/limited_pace.stet).
-- A refusal names all the separate shortages on one side, in the fewest lines. Requests up to 7 by 7, or 5 by 5 with limits, are compared with a search of every set of lines.
+- With limits on every cell, ordinary tables of 200 by 200 and 10,000 by 3, with counts up to 1,000, take at most 6 times as long as without (test/limited_pace.stet). With larger counts and most cells fixed, it can be 90 times or more (REVIEWS.md).
+- A refusal names all the separate shortages on one side, in the fewest rows and columns that show them all. Requests up to 7 by 7, or 5 by 5 with limits, are compared with a search of every set of lines.
 - Divisors are in their lowest terms, are decimals outside ties, and are short in ordinary tables. The middle column's is near 1.
 - When digits are asked for, every divisor is rounded as described if that leaves the answer valid. Otherwise each is either rounded so, or unchanged because rounding it too would make the answer invalid. This is compared with rounding the printed digits, on tables up to 5 by 5.
 - Asking for digits, however many, takes at most 3 times as long on tables of 200 by 200 and 10,000 by 3 (test/digits_pace.stet).
-- Drawing lots by minimums ends in one of the tables that tied.
+- Drawing lots by minimums ends in one of the tables that tied. If more than two tied, their chances may not be equal.
 - `to_float()`, the arithmetic on Fractions, and the sentence that a Problem prints as.
 - The package builds once it's added to another program, and the examples above print what they say (test/added.sh).
 
