@@ -13,6 +13,7 @@
 7. A cell is marked as raised exactly when its quotient is a half or more below its minimum, and as cut exactly when it's a half or more above its maximum.
 8. If the table without any limits is untied and keeps them all, that table is the answer, and no cell is marked as held.
 9. Asking for shorter divisors never changes a count, a mark or a refusal, so long as it's for 1 digit or more.
+10. Parties that win nothing, however many, don't set the scale of the divisors.
 
 ## Other rules
 - A quotient goes to the nearest whole number (Sainte-Laguë, or Webster). Always rounding down (D'Hondt) or up (Adams) isn't offered.
@@ -27,8 +28,8 @@
 - An impossible request names either the rows that are short or the columns that are, whichever takes fewer lines to explain, and the rows if they take as many. Separate shortages on that side are reported together.
 - Short rows need their totals, plus the minimums of other rows' cells in the named columns. Available to them are those columns' totals, plus the maximums of their own weighted cells in other columns, each of which must have one. Short columns are the mirror image, and either list of lines may be empty. The refusal lists the cells whose limits it counts, row by row, and its sentence says that limits are involved.
 - A refusal doesn't count or list a minimum of 0. One that counts no limit reads as it would without limits, even if the request has some elsewhere.
-- A total may be 0, and a table may have no rows or no columns. Such a line still gets a positive divisor.
-- Divisors are scaled so that the middle column's is near 1, in each part of the table that shares no weighted cell with the rest. A row's then reads as about the weight that earns one unit. They're short in ordinary tables, but not always the shortest possible.
+- A total may be 0, and a table may have no rows or no columns. Such a line still gets a positive divisor: one that makes its largest quotient about a quarter, or for a column 1, if that's enough.
+- Divisors are scaled so that the middle one of the columns whose total is above 0 is near 1, in each separate part of the table. Parts that are joined only through lines whose total is 0 count as separate. A row's then reads as about the weight that earns one unit. They're short in ordinary tables, but not always the shortest possible.
 - A request that asks for digits gets the divisors that it would get without asking, each rounded to that many significant digits with a half going up, whenever those still give every count and mark. Otherwise they're rounded one at a time, rows before columns, until each that's left would make one of its cells come out wrong. Those stay as they are, at their full length, as does that of any row or column with a tie. No other divisors are searched for, though shorter ones may exist.
 - A request for fewer than 1 digit is malformed, even if it's also impossible, and no answer is valid for it. Any other mistake in it is named first.
 - A held mark describes the divisors that were chosen. Where limits change the table or settle a tie, other divisors might hold fewer cells, or different ones.

@@ -174,7 +174,7 @@ A valid answer is one that follows the first three rules below. The proofs cover
 - Long, thin tables of many kinds, with forced zeros or near ties, take at most 20 times as long as an ordinary table of their size (test/pace.stet and slow/long_pace.stet).
 - With limits on every cell, ordinary tables of 200 by 200 and 10,000 by 3, with counts up to 1,000, take at most 6 times as long as without (test/limited_pace.stet). With larger counts and most cells fixed, it can be 90 times or more (REVIEWS.md).
 - A refusal names all the separate shortages on one side, in the fewest rows and columns that show them all. Requests up to 7 by 7, or 5 by 5 with limits, are compared with a search of every set of lines.
-- Divisors are in their lowest terms, are decimals outside ties, and are short in ordinary tables. The middle column's is near 1.
+- Divisors are in their lowest terms, are decimals outside ties, and are short in ordinary tables. Of the columns whose total is above 0, the middle divisor is near 1, so a row's reads as about the weight that earns one unit. Parties that win nothing don't change that scale.
 - When digits are asked for, every divisor is rounded as described if that leaves the answer valid. Otherwise each is either rounded so, or unchanged because rounding it too would make the answer invalid. This is compared with rounding the printed digits, on tables up to 5 by 5.
 - Asking for digits, however many, takes at most 3 times as long on tables of 200 by 200 and 10,000 by 3 (test/digits_pace.stet).
 - Drawing lots by minimums ends in one of the tables that tied. If more than two tied, their chances may not be equal.

@@ -95,7 +95,7 @@ fn search(possible: Request) -> Answer {
 
   var table = Draft(possible)
   transfer.settle(edit table)
-  found = divisors.choose(table).answer()
+  found = divisors.choose(table, possible.weights).answer()
   if not found.is_valid_for(possible) { panic("the search found an answer that breaks the rules") }
   if not ties.are_on_rings(possible, found) { panic("the search marked a cell that can't change") }
   found

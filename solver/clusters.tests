@@ -4,8 +4,8 @@ import ../model/request { Request }
 fn merges(counts: List<List<Int>>) -> List<List<List<Int>>> {
   var table = Draft(Request {
     weights: counts.map(row => row.map(_ => 1)),
-    row_totals: counts.map(_ => 0),
-    column_totals: counts[0].map(_ => 0),
+    row_totals: counts.map(_ => 1),
+    column_totals: counts[0].map(_ => 1),
   })
 
   for index, count in counts.flat_map(row => row) {

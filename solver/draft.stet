@@ -1,8 +1,8 @@
 // A table on its way to being an answer. Every cell is always the rounding of its quotient, as far
 // as logarithms can tell, or else held at a limit, but the totals may not be met yet.
 //
-// Rows and columns are both called lines, and are numbered together, with the rows first. Cells of
-// zero weight are left out, so nothing can ever be given to one.
+// Rows and columns are both called lines, and are numbered together, with the rows first. A cell is
+// left out if its weight or either of its totals is zero, so it gets nothing and moves no divisor.
 //
 // Large totals can't be dealt out one at a time. So a draft starts with a unit that stands for
 // 2^coarseness real ones, and rounds the totals down to match. It's then refined, a bit at a time.
@@ -88,9 +88,9 @@ pub fn Draft.new(request: Request) -> Draft {
   var cells = List<Cell>(), limits = List<Limits>()
   for row, weights in request.weights {
     for index, weight in weights {
-      if weight == 0 { continue }
-
       column = row_count + index
+      if weight == 0 or lines[row].total == 0 or lines[column].total == 0 { continue }
+
       lines[row].cells.push(cells.size)
       lines[column].cells.push(cells.size)
       log = logarithm.of_int(2 * i128(weight))

@@ -2,7 +2,7 @@ import ../model/request { Request }
 import ./samples { counts_of, election, is_consistent, possible_request }
 
 test "one row is shared out by the Sainte-Laguë method" {
-  var table = Draft(Request { weights: [[53, 24, 23]], row_totals: [7], column_totals: [7, 0, 0] })
+  var table = Draft(Request { weights: [[53, 24, 23]], row_totals: [7], column_totals: [5, 1, 1] })
   meet_total(edit table, 0)
   expect counts_of(table) == [3, 2, 2]
 }

@@ -11,9 +11,10 @@ import ./scaling
 
 // Refines a draft to real units, and makes it meet its totals, which has to be possible.
 pub fn settle(edit table: Draft) {
+  // Rounding the totals down takes less than a unit from each, so this much can be reached.
+  allowed = table.lines.count(line => line.total > 0)
   while table.coarseness > 0 {
-    // Rounding the totals down takes less than a unit from each, so this much can be reached.
-    balance(edit table, allowed: table.lines.size)
+    balance(edit table, allowed)
     table.refine()
   }
 

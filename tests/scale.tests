@@ -48,7 +48,7 @@ test "parties that win nothing change no divisor of a row or column that gets a 
   most_weight = each(20, Int.max_value())
   for _ in 0..rng.between(1, 12) {
     crowded.column_totals.push(0)
-    for edit row in crowded.weights { row.push(rng.between(0, most_weight)) }
+    for edit row in crowded.weights { row.push(rng.below(most_weight)) }
   }
 
   found = apportion.solve(crowded)
