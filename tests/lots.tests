@@ -1,0 +1,57 @@
+// Drawing lots as README.md shows should end in an answer that can be published.
+
+import apportion { Answer, Hold, Request, Tie }
+
+fn tied_cells(found: Answer) -> List<(Int, Int)> {
+  var cells = List<(Int, Int)>()
+  for row, ties in found.ties {
+    for column, tie in ties {
+      if tie is not none { cells.push((row, column)) }
+    }
+  }
+
+  cells
+}
+
+// These are README.md's steps, except that the caller does the drawing.
+fn settled_by_lot(request: Request, draw: fn([(Int, Int)]) -> (Int, Int)) -> Answer {
+  var drawing = copy request, drawn = apportion.solve(request)
+  while drawn.has_ties() {
+    (row, column) = draw(tied_cells(drawn))
+    gain = if drawn.ties[row][column] == :rounded_down { 1 } else { 0 }
+    drawing.minimums[(row, column)] = drawn.counts[row][column] + gain
+    drawn = apportion.solve(drawing)
+  }
+
+  drawn
+}
+
+test "a tie still shows after lots are drawn" {
+  request = Request { weights: [[10, 10], [10, 10]], row_totals: [1, 1], column_totals: [1, 1] }
+  winner = each(0, 1)
+  found = settled_by_lot(request, _ => (0, winner))
+  expect found.counts == [[1 - winner, winner], [winner, 1 - winner]]
+  expect found.is_valid_for(request) and found.held.is_empty()
+  for row, counts in found.counts {
+    for column, count in counts {
+      expect "{found.row_divisors[row].times(found.column_divisors[column])}" == "20"
+      expect found.ties[row][column] == if count == 1 { Tie.rounded_up } else { :rounded_down }
+    }
+  }
+}
+
+test "only the request's own minimum is held after lots are drawn" {
+  request = Request {
+    weights: [[10, 10, 1], [10, 10, 100]],
+    row_totals: [2, 2],
+    column_totals: [1, 1, 2],
+    minimums: Map.of_pairs([((0, 2), 1)]),
+  }
+
+  winner = each(0, 1)
+  found = settled_by_lot(request, _ => (0, winner))
+  expect found.counts == [[1 - winner, winner, 1], [winner, 1 - winner, 1]]
+  expect tied_cells(found) == [(0, 0), (0, 1), (1, 0), (1, 1)]
+  expect found.held == Map.of_pairs([((0, 2), Hold.raised)])
+  expect found.is_valid_for(request)
+}
