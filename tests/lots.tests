@@ -1,6 +1,8 @@
 // Drawing lots as README.md shows should end in an answer that can be published.
 
 import apportion { Answer, Hold, Request, Tie }
+import random
+import ../solver/samples { limited_request, possible_request }
 
 fn tied_cells(found: Answer) -> List<(Int, Int)> {
   var cells = List<(Int, Int)>()
@@ -54,4 +56,22 @@ test "only the request's own minimum is held after lots are drawn" {
   expect tied_cells(found) == [(0, 0), (0, 1), (1, 0), (1, 1)]
   expect found.held == Map.of_pairs([((0, 2), Hold.raised)])
   expect found.is_valid_for(request)
+}
+
+test "any draw ends in a valid answer that marks the same cells" (seed: Int) {
+  most_weight = each(1, 3)
+  plain = each(possible_request(seed, 6, most_weight, 3), limited_request(seed, 6, most_weight, 3))
+  request = Request { ..plain, divisor_digits: each(none, some(1)) }
+  first = apportion.solve(request)
+
+  var rng = random.new(seed), winners = List<(Int, Int)>()
+  found = settled_by_lot(request, lots => {
+    winner = lots[rng.below(lots.size)]
+    winners.push(winner)
+    winner
+  })
+
+  expect found.is_valid_for(request)
+  expect tied_cells(found) == tied_cells(first) and found.held == first.held
+  for (row, column) in winners { expect found.ties[row][column] == :rounded_up }
 }
