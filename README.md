@@ -75,32 +75,39 @@ fn main() {
 **A divisor can stay longer than you asked,** because the divisors as they print always give every count and mark. If rounding them all would break that, they're rounded one at a time, and any that would make a cell come out wrong is left as it is. So don't shorten it by hand. This is common, since the divisors were already chosen to be short: in random tables of 9 by 8, about 4 in 10 kept a divisor of more than 3 digits when asked for 3, and 1 in 20 kept one of more than 4 when asked for 4. A tie needs an exact half, so its divisors nearly always stay, even one such as `2/3`.
 
 ## Settling a tie by lot
-In an answer from `solve`, a cell that's marked as tied is different in another, equally valid table, which keeps the limits too. Such cells can only change together, in a way that keeps the totals. No fixed rule picks the winner: the same request always gets the same table from one version of this package, but that isn't a fair draw. If the law calls for lots, draw one of the tied cells, give it the larger of its two counts as a minimum, and solve again until no tie is left.
+In an answer from `solve`, a cell that's marked as tied is different in another, equally valid table, which keeps the limits too. Such cells can only change together, in a way that keeps the totals. No fixed rule picks the winner: the same request always gets the same table from one version of this package, but that isn't a fair draw. If the law calls for lots, draw one of the tied cells, give it the larger of its two counts as a minimum in a copy of the request, and solve that again until no tie is left. Then `with_counts` gives the answer to publish. It has the drawn counts and the first answer's divisors, and still marks each tied cell, as rounded up or down by how the lot fell.
 
 ```stet
 import civic/apportion { Request }
 
 fn main() {
-  var request = Request { weights: [[10, 10], [10, 10]], row_totals: [5, 5], column_totals: [5, 5] }
-  var answer = apportion.solve(request)
-  while answer.has_ties() {
+  request = Request { weights: [[10, 10], [10, 10]], row_totals: [5, 5], column_totals: [5, 5] }
+  first = apportion.solve(request)
+
+  var drawing = copy request, drawn = copy first
+  while drawn.has_ties() {
     var lots = List<(Int, Int)>()
-    for row, ties in answer.ties {
+    for row, ties in drawn.ties {
       for column, tie in ties {
         if tie is not none { lots.push((row, column)) }
       }
     }
 
     (row, column) = lots[Random.below(lots.size)]
-    gain = if answer.ties[row][column] == :rounded_down { 1 } else { 0 }
-    request.minimums[(row, column)] = answer.counts[row][column] + gain
-    answer = apportion.solve(request)
+    gain = if drawn.ties[row][column] == :rounded_down { 1 } else { 0 }
+    drawing.minimums[(row, column)] = drawn.counts[row][column] + gain
+    drawn = apportion.solve(drawing)
   }
 
-  // The lot decides which cell of each row gets the 3.
+  answer = first.with_counts(request, drawn.counts) else panic("the drawn table is one that tied")
+
+  // The lot decides which cell of each row gets the 3, and is marked as rounded up.
   Console.print("{answer.counts.map(row => row.sorted())}")  // [[2, 3], [2, 3]]
+  Console.print("{answer.has_ties()}")                       // true
+  Console.print("{answer.is_valid_for(request)}")            // true
 }
 ```
+When more than two tables tie, their chances may be unequal. Many ties also make this slow, since each draw solves the table again: 100 by 100 with every cell tied takes about 5,000 draws and two minutes.
 
 ## What it takes and returns
 Weights, totals and limits can be any Ints from 0 up. Rows and columns are numbered from 0.
@@ -114,6 +121,7 @@ Weights, totals and limits can be any Ints from 0 up. Rows and columns are numbe
 | `answer.has_ties()` | Whether any cell is marked as tied. |
 | `answer.held.get((row, column))` | `:raised` if the quotient is a half or more below the cell's minimum, `:cut` if it's a half or more above its maximum, and otherwise none. |
 | `answer.is_valid_for(request)` | Checks the totals, the limits, the rounding and both kinds of mark of any Answer, including one that you build from someone else's figures, with divisors such as `Fraction(9, 10)`. Leave out `held` if no cell is. It doesn't ask how long the divisors are. It's false for a malformed request. |
+| `answer.with_counts(request, counts)` | The answer for another table that ties with this one, with the same divisors and held cells. It's none if the table doesn't tie, or this answer isn't valid for the request. |
 | `:impossible(bottleneck)` | The zero weights and the limits rule out every table. The Bottleneck has the `rows` and `columns` at fault, which of them are the `short_side`, the `cells` whose limits it counts, and how much is `needed` and `available`. |
 | `:malformed(mistake)` | The table has the wrong shape, a number is negative, or the row and column totals have different sums. Or a limit is outside the table, a minimum is above its maximum, or a cell of zero weight has a minimum above 0. Or `divisor_digits` is below 1. |
 
@@ -166,6 +174,7 @@ A valid answer is one that follows the first three rules below. The proofs cover
 **Proved outright.**
 - Every malformed request is refused as malformed, and no other is. The request really has the mistake that's named.
 - `is_valid_for` accepts exactly the valid answers to requests that aren't malformed, so it never accepts a count that's negative or outside its limits, or a unit in a cell of zero weight. It doesn't ask whether other divisors would hold fewer cells, or whether a tied cell could really change. So `has_ties()` can be true of someone else's answer when there's no other table.
+- Given the counts of any other valid answer, `with_counts` returns a valid answer that has them, and that marks the same cells as tied and as held. That it never returns an invalid one is checked on every call.
 - Asking for 1 digit or more changes no count and no mark, nor whether or why a request is refused.
 - A Fraction prints as its exact value, however many digits that takes. For the form `2/3`, it's checked on every call that reducing it loses nothing.
 
@@ -177,7 +186,7 @@ A valid answer is one that follows the first three rules below. The proofs cover
 - Divisors are in their lowest terms, are decimals outside ties, and are short in ordinary tables. Of the columns whose total is above 0, the middle divisor is near 1, so a row's reads as about the weight that earns one unit. Parties that win nothing don't change that scale.
 - When digits are asked for, every divisor is rounded as described if that leaves the answer valid. Otherwise each is either rounded so, or unchanged because rounding it too would make the answer invalid. This is compared with rounding the printed digits, on tables up to 5 by 5.
 - Asking for digits, however many, takes at most 3 times as long on tables of 200 by 200 and 10,000 by 3 (test/digits_pace.stet).
-- Drawing lots by minimums ends in one of the tables that tied. If more than two tied, their chances may not be equal.
+- Drawing lots by minimums ends in one of the tables that tied.
 - `to_float()`, the arithmetic on Fractions, and the sentence that a Problem prints as.
 - The package builds once it's added to another program, and the examples above print what they say (test/added.sh).
 

@@ -86,6 +86,33 @@ pub proof fn has_ties_means_another_table(request: Request, found: Answer) {
   }
 }
 
+// Whichever table that tied wins the lot, it gets an answer that passes the check against the same
+// request, and that marks the same cells as tied and as held.
+pub fn lots_hide_no_tie(request: Request, found: Answer, drawn: Answer) -> Answer? {
+  require found.is_valid_for(request), drawn.is_valid_for(request)
+  claim result is some(settled)
+    and settled.counts == drawn.counts
+    and settled.is_valid_for(request)
+    and identical(settled.held, found.held)
+    and every row in 0..request.row_totals.size {
+      every column in 0..request.column_totals.size {
+        (settled.ties[row][column] is none) == (found.ties[row][column] is none)
+      }
+    }
+
+  prove every row in 0..request.row_totals.size {
+    every column in 0..request.column_totals.size {
+      change = drawn.counts[row][column] - found.counts[row][column]
+      tie = found.ties[row][column]
+      change == 0 or (change == 1 and tie == :rounded_down) or (change == -1 and tie == :rounded_up)
+    }
+  } by {
+    only_marked_cells_differ(request, found, drawn, row, column)
+  }
+
+  found.with_counts(request, drawn.counts)
+}
+
 // If the table without any limits is untied and keeps them all, it's the answer, and no cell is
 // held.
 pub fn kept_limits_change_nothing(request: Request, plain: Answer) -> Answer {

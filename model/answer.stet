@@ -124,6 +124,27 @@ pub fn Answer.is_valid_for(self, request: Request) -> Bool {
   request.mistake() is none and check_totals(request, @counts) and check_cells(request, self)
 }
 
+// Returns the answer for another table that ties with this one, such as one that was drawn by lot.
+// It has the same divisors, and each tied cell is marked by how it's rounded in `counts`. Returns
+// none if that wouldn't be a valid answer to the request.
+pub fn Answer.with_counts(self, request: Request, counts: [List<Int>]) -> Answer? {
+  claim if result is some(other) { other.counts == counts and other.is_valid_for(request) }
+
+  (row_count, column_count) = (request.row_totals.size, request.column_totals.size)
+  if not (@is_valid_for(request) and has_shape(counts, row_count, column_count)) { return none }
+
+  ties = List.filled_by(row_count, row => List.filled_by(column_count, column => {
+    tie_after_change(@ties[row][column], @counts[row][column], counts[row][column])
+  }))
+
+  other = Answer { ..self, counts, ties }
+  if other.is_valid_for(request) { other } else { none }
+}
+
+fn tie_after_change(tie: Tie?, from: Int, to: Int) -> Tie? {
+  if to > from { :rounded_up } else if to < from { :rounded_down } else { tie }
+}
+
 fn check_totals(request: Request, counts: [List<Int>]) -> Bool {
   claim result == meets_totals(request, counts)
 

@@ -17,7 +17,8 @@ fn tied_cells(found: Answer) -> List<(Int, Int)> {
 
 // These are README.md's steps, except that the caller does the drawing.
 fn settled_by_lot(request: Request, draw: fn([(Int, Int)]) -> (Int, Int)) -> Answer {
-  var drawing = copy request, drawn = apportion.solve(request)
+  first = apportion.solve(request)
+  var drawing = copy request, drawn = copy first
   while drawn.has_ties() {
     (row, column) = draw(tied_cells(drawn))
     gain = if drawn.ties[row][column] == :rounded_down { 1 } else { 0 }
@@ -25,7 +26,7 @@ fn settled_by_lot(request: Request, draw: fn([(Int, Int)]) -> (Int, Int)) -> Ans
     drawn = apportion.solve(drawing)
   }
 
-  drawn
+  first.with_counts(request, drawn.counts) else panic("the drawn table is one that tied")
 }
 
 test "a tie still shows after lots are drawn" {
@@ -74,4 +75,16 @@ test "any draw ends in a valid answer that marks the same cells" (seed: Int) {
   expect found.is_valid_for(request)
   expect tied_cells(found) == tied_cells(first) and found.held == first.held
   for (row, column) in winners { expect found.ties[row][column] == :rounded_up }
+}
+
+test "a table that didn't tie gets no answer" {
+  request = Request { weights: [[10, 10], [10, 10]], row_totals: [5, 5], column_totals: [5, 5] }
+  counts: List<List<Int>> = each(
+    [[4, 1], [1, 4]],
+    [[3, 3], [2, 2]],
+    [[3, 2], [2]],
+    [[3, 2], [2, 3], [0, 0]],
+    [[Int.min_value(), Int.max_value()], [2, 3]],
+  )
+  expect apportion.solve(request).with_counts(request, counts) is none
 }
