@@ -1,0 +1,66 @@
+// If only a band of cells is free to carry many units, they have a long way to go. Such a table
+// should take only a few times as long as an ordinary one, whatever holds back the cells on each
+// side of the band, and in whatever order the rows and columns come.
+
+import apportion { Request }
+import random
+import ./limited_pace { time_to_solve }
+import ./pace
+import ./patterned_pace { most_times_slower }
+
+const size = 200
+const most_count = 100_000_000
+
+type Cells = free | empty | light | fixed | nearly_fixed | with_minimum | with_maximum
+
+// The totals come from a hidden table, which keeps the limits.
+fn request(below: Cells, above: Cells, edit rng: random.Rng) -> Request {
+  var rows = List.filled_by(size, line => line), columns = copy rows
+  rng.shuffle(edit rows)
+  rng.shuffle(edit columns)
+  (lowest, highest) = (-rng.below(3), rng.between(1, 2))
+
+  zeros = List.filled(size, 0)
+  var wanted = Request {
+    weights: List.filled(size, zeros),
+    row_totals: zeros,
+    column_totals: zeros,
+  }
+
+  for down, row in rows {
+    for across, column in columns {
+      offset = across - down
+      kind = if offset < lowest { below } else if offset > highest { above } else { :free }
+      if kind is :empty { continue }
+
+      count = rng.between(1, if kind is :light { 100 } else { most_count })
+      wanted.weights[row][column] = rng.between(count, 2 * count)
+      wanted.row_totals[row] += count
+      wanted.column_totals[column] += count
+
+      slack = if kind is :nearly_fixed { rng.below(2) } else { 0 }
+      if kind is :fixed | :nearly_fixed | :with_minimum {
+        wanted.minimums[(row, column)] = count - slack
+      }
+
+      if kind is :fixed | :nearly_fixed | :with_maximum {
+        wanted.maximums[(row, column)] = count + slack
+      }
+    }
+  }
+
+  wanted
+}
+
+fn main() -> u8 {
+  var rng = random.new(7), slow_count = 0
+  usual = time_to_solve(request(:free, :free, edit rng))
+  for at, below in Cells.all[1..] {
+    for above in Cells.all[1 + at..] {
+      wanted = request(below, above, edit rng)
+      slow_count += pace.count_slow("{below} and {above}", wanted, usual * most_times_slower)
+    }
+  }
+
+  if slow_count == 0 { 0 } else { 1 }
+}
