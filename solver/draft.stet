@@ -119,19 +119,19 @@ pub fn Draft.new(request: Request) -> Draft {
   for edit line in lines { line.shortfall >>= coarseness }
   var table = Draft { row_count, coarseness, lines, cells, limits }
   for index in 0..table.limits.size { table.keep_limits(index) }
+  table.count_real_limits()
   table
 }
 
 // Brings a cell inside its limits, and notes whether it's at either.
 inline fn Draft.keep_limits(edit self, index: Int) {
   edit cell = @cells[index]
-  Limits { minimum, maximum } = @limits.get(index) else {
+  limits = @limits.get(index) else {
     cell.can_lose = cell.count > 0
     return
   }
 
-  least = i128(minimum >> @coarseness)
-  most = maximum.map(limit => i128(-(-limit >> @coarseness))) else i128.max_value()
+  (least, most) = in_units(limits, @coarseness)
   change = cell.count.clamp(least, most) - cell.count
   if change != 0 {
     cell.set_count(cell.count + change)
@@ -140,6 +140,29 @@ inline fn Draft.keep_limits(edit self, index: Int) {
   }
 
   (cell.can_gain, cell.can_lose) = (cell.count < most, cell.count > least)
+}
+
+// Returns the least and the most that a cell may count. A fixed cell needs no room between them.
+inline fn in_units(limits: Limits, coarseness: Int) -> (i128, i128) {
+  least = i128(limits.minimum >> coarseness)
+  maximum = limits.maximum else return (least, i128.max_value())
+  (least, if maximum == limits.minimum { least } else { i128(-(-maximum >> coarseness)) })
+}
+
+// Works out the shortfalls again, with each cell that's at a limit counting as the real one. The
+// rounded limits all err the same way, and the other cells would have to make up for every one.
+fn Draft.count_real_limits(edit self) {
+  if @limits.is_empty() { return }
+
+  var lacking = @lines.map(line => i128(line.total))
+  for index, cell in @cells {
+    (least, most) = in_units(@limits[index], 0)
+    real_count = (cell.count << @coarseness).clamp(least, most)
+    lacking[cell.row] -= real_count
+    lacking[cell.column] -= real_count
+  }
+
+  for index, edit line in @lines { line.shortfall = lacking[index] >> @coarseness }
 }
 
 // Halves the unit, which doubles every quotient.
@@ -157,6 +180,8 @@ pub fn Draft.refine(edit self) {
     @keep_limits(index)
     @round(index)
   }
+
+  @count_real_limits()
 }
 
 // A count, and the room between its quotient and the half-way point in one direction.

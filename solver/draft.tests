@@ -47,3 +47,22 @@ test "a coarse draft's limits are rounded outward, and refining brings them back
     expect fixed / unit <= table.cells[0].count <= fixed.ceil_div(unit) and is_consistent(table)
   }
 }
+
+test "cells at their limits leave no shortfall in a coarse draft, if they leave none in real units" {
+  // The last cell is the only one that takes more than its minimum.
+  minimums = Map.of(List.filled_by(20, column => column), column => ((0, column), 1023))
+  var table = Draft(Request {
+    weights: [List.filled(20, 1) + [1_000_000]],
+    row_totals: [20 * 1023 + 65_536],
+    column_totals: List.filled(20, 1023) + [65_536],
+    minimums,
+    maximums: each(Map<(Int, Int), Int>(), minimums),
+  })
+
+  expect table.coarseness > 0
+  while table.coarseness > 0 {
+    scaling.scale_every_line(edit table)
+    expect table.imbalance() == 0
+    table.refine()
+  }
+}
