@@ -12,7 +12,7 @@ import ../model/request { Limits, Request, Side, wide_sum }
 import ./logarithm
 
 // Dealing out this many units costs about as much as refining once.
-const most_units_per_cell = 4
+pub const most_units_per_cell = 4
 
 // Weights and counts have at most about 64 bits. So a cell whose divisors multiply to 2^128 or more
 // is far below its minimum, and one whose divisors multiply to 2^-128 or less is far above its
@@ -65,6 +65,12 @@ fn Cell.set_count(edit self, count: i128) {
   @count = count
   @lowest = @product_at(2 * count + 1)
   if count > 0 { @highest = @product_at(2 * count - 1) }
+}
+
+fn Cell.add(edit self, change: i128, edit lines: [Line]) {
+  @set_count(@count + change)
+  lines[@row].shortfall -= change
+  lines[@column].shortfall -= change
 }
 
 // `total` is in real units. `shortfall` is how many of the draft's units the line still lacks, and
@@ -133,12 +139,7 @@ inline fn Draft.keep_limits(edit self, index: Int) {
 
   (least, most) = in_units(limits, @coarseness)
   change = cell.count.clamp(least, most) - cell.count
-  if change != 0 {
-    cell.set_count(cell.count + change)
-    @lines[cell.row].shortfall -= change
-    @lines[cell.column].shortfall -= change
-  }
-
+  if change != 0 { cell.add(change, edit @lines) }
   (cell.can_gain, cell.can_lose) = (cell.count < most, cell.count > least)
 }
 
@@ -214,6 +215,36 @@ inline fn Draft.round(edit self, index: Int) {
   for step in Step.all {
     while @room(@cells[index], step) is some(room) and room < 0 { @step(index, step) }
   }
+}
+
+// Rounds every cell after a move of the divisors, which may be too long to follow step by step.
+pub fn Draft.round_every_cell(edit self) {
+  for index in 0..@cells.size {
+    change = @estimated_change(index, 0)
+    if change == 0 { continue }
+
+    @cells[index].add(change, edit @lines)
+    @keep_limits(index)
+    @round(index)
+  }
+}
+
+// Returns about how many units rounding would add to a cell, if the logarithm of its quotient grew
+// by this much. It's 0 exactly when the count would stay, and it stops at the range of an Int.
+pub inline fn Draft.estimated_change(self, index: Int, growth: i128) -> Int {
+  cell = @cells[index]
+  for step in Step.all {
+    room = @room(cell, step) else continue
+    beyond = (if step is :up { growth } else { -growth }) - room
+    if beyond <= 0 { continue }
+
+    first = F64(step.change)
+    rest = (F64(cell.count) + first / 2.0) * (first * logarithm.to_natural(beyond)).expm1()
+    (least, most) = in_units(@limits.get(index) else Limits {}, @coarseness)
+    return Int(i128((first + rest).to_int_clamped()).clamp(least - cell.count, most - cell.count))
+  }
+
+  0
 }
 
 // If any divisor has strayed far from 1, this moves the lowest level to 0 and closes every gap

@@ -35,6 +35,8 @@ const digit_logs: List<List<i128>> =
 const slope_point = 56
 const slope = log_of_e >> (wide_point - slope_point)
 
+const natural_unit = F64(2).ln().ldexp(-point)
+
 pub fn of_int(number: i128) -> i128 {
   require 0 < number < wide_one
 
@@ -78,6 +80,16 @@ pub fn to_fraction(log: i128) -> Fraction {
     numerator: Integer.from_i128(product).magnitude.shl(max(shift, 0)),
     denominator: Nat.from_u64(1).shl(max(-shift, 0)),
   }
+}
+
+// Converts to a natural logarithm in a float, for estimates.
+pub fn to_natural(log: i128) -> F64 { F64(log) * natural_unit }
+
+// Undoes `to_natural`.
+pub fn from_natural(natural: F64) -> i128 {
+  (fraction, bits) = (natural / natural_unit).frexp()
+  kept = min(bits, 62)
+  i128(fraction.ldexp(kept).to_int() else panic("a logarithm is finite")) * (1 << (bits - kept))
 }
 
 fn of_nat(number: Nat) -> i128 {

@@ -55,3 +55,10 @@ test "the digits stay inside their table at the edges of the first two" {
     }
   }
 }
+
+test "from_natural undoes to_natural" (top: i32) {
+  log = i128(top) * (1 << each(0, 40, 90))
+  expect (from_natural(to_natural(log)) - log).abs() <= 1 + (log.abs() >> 50)
+}
+
+expect to_natural(of_int(1000)).is_near(F64(1000).ln(), 1e-12)

@@ -1,16 +1,21 @@
 // Alternate scaling: gives each row the divisor that meets its total, then each column, and
 // repeats. That never makes the imbalance worse, and soon removes most of it, but it can stall.
-// Scaling whole clusters of lines then often gets it going again.
+// Scaling all the lines together, or whole clusters of them, then often gets it going again.
 
 import graph { Components }
 import ../model/request { Side }
 import ./clusters
 import ./draft { Cell, Draft, Step }
 import ./logarithm
+import ./newton
+
+// A move that runs cells into their limits can take several more to pay off.
+const most_idle_moves = 6
 
 // Scales until the imbalance is at most `allowed`, or a round lowers it by no more than a
 // sixteenth. Transfers are quicker from there, most of all if many cells tie.
 pub fn scale(edit table: Draft, allowed: i128) {
+  if newton.suits(table) { scale_together(edit table, allowed) }
   while table.imbalance() > allowed {
     goal = max(allowed, table.imbalance() - table.imbalance() / 16 - 1)
     scale_every_line(edit table)
@@ -20,6 +25,28 @@ pub fn scale(edit table: Draft, allowed: i128) {
     scale_every_line(edit table)
     table.close_gaps()
     if table.imbalance() > goal { return }
+  }
+}
+
+// Scales single lines for as long as each round halves the imbalance, which is all that an ordinary
+// table needs. If that leaves more than a unit for each line, it goes on by Newton's method.
+fn scale_together(edit table: Draft, allowed: i128) {
+  var before = i128.max_value()
+  while table.imbalance() <= before / 2 {
+    before = table.imbalance()
+    if before > allowed { scale_every_line(edit table) }
+    if table.imbalance() <= max(allowed, table.lines.size) { return }
+  }
+
+  // Once most lines meet their totals, what's left is too grainy for a circuit.
+  goal = max(allowed, table.lines.size / 8)
+  var least = table.imbalance(), idle_moves = 0
+  while table.imbalance() > goal and idle_moves < most_idle_moves {
+    if not newton.scale(edit table) { return }
+    if table.imbalance() > goal { scale_every_line(edit table) }
+
+    idle_moves = if table.imbalance() < least - least / 16 { 0 } else { idle_moves + 1 }
+    least = min(least, table.imbalance())
   }
 }
 

@@ -11,8 +11,9 @@ import ./scaling
 
 // Refines a draft to real units, and makes it meet its totals, which has to be possible.
 pub fn settle(edit table: Draft) {
-  // Rounding the totals down takes less than a unit from each, so this much can be reached.
-  allowed = table.lines.count(line => line.total > 0)
+  // Rounding the totals down takes less than a unit from each, so half of this can be reached. The
+  // other half saves chasing units that the rounded totals have no place for.
+  allowed = 2 * table.lines.count(line => line.total > 0)
   while table.coarseness > 0 {
     balance(edit table, allowed)
     table.refine()
