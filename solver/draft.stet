@@ -17,7 +17,7 @@ pub const most_units_per_cell = 4
 // Weights and counts have at most about 64 bits. So a cell whose divisors multiply to 2^128 or more
 // is far below its minimum, and one whose divisors multiply to 2^-128 or less is far above its
 // maximum.
-const widest_gap = 128 * logarithm.one
+pub const widest_gap = 128 * logarithm.one
 
 pub table Step | change: Int {
   up           | 1

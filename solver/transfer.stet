@@ -9,6 +9,9 @@ import ./draft { Draft, Step }
 import ./flow { Route }
 import ./scaling
 
+// More searches than this would bring too many cells within their reach.
+const batch_size = 32
+
 // Refines a draft to real units, and makes it meet its totals, which has to be possible.
 pub fn settle(edit table: Draft) {
   // Rounding the totals down takes less than a unit from each, so half of this can be reached. The
@@ -34,24 +37,55 @@ fn balance(edit table: Draft, allowed: i128) {
       before = table.imbalance()
       if before <= allowed { return }
 
-      open_chains(edit table, side)
+      distance = open_chains(edit table, side)
       transfer(edit table)
       table.close_gaps()
       if table.imbalance() >= before { panic("a possible request always has a chain") }
+      if table.imbalance() > allowed + batch_size { search_nearby(edit table, allowed, distance) }
     }
   }
 }
 
-// Moves the divisors just far enough to open chains to the lines where they should end.
+// Runs a batch of searches that are expected to go about this far each. Most cells of a large table
+// are too far from a step for any of them to reach, so they don't look at those.
+fn search_nearby(edit table: Draft, allowed: i128, distance: i128) {
+  var scope = Scope.within(table, batch_size * min(distance, draft.widest_gap))
+  for turn in 0..batch_size {
+    before = table.imbalance()
+    scope.reach -= open_chains(edit table, Side.all[turn % 2], scope)
+    transfer(edit table, scope)
+    if table.imbalance() <= allowed or table.imbalance() == before { break }
+  }
+
+  table.close_gaps()
+}
+
+// How much farther searches may move the divisors, and the cells that can't step within that.
+type Scope { reach: i128 = i128.max_value(), is_out_of_reach: List<Bool> = [] }
+
+fn Scope.within(table: Draft, reach: i128) -> Scope {
+  is_out_of_reach = table.cells.map(cell => {
+    not Step.all.any(step => table.room(cell, step) is some(room) and room <= reach)
+  })
+
+  Scope { reach, is_out_of_reach }
+}
+
+inline fn Scope.has(self, cell: Int) -> Bool { @is_out_of_reach.get(cell) != true }
+
+// Moves the divisors just far enough to open chains to the lines where they should end, and returns
+// how far that is.
 //
 // This is Dijkstra's search from the lines where they should start, and a cell's length is its
 // room. A line that needs several chains holds the search up until that many have arrived, or it
 // would take a whole search for each unit. Each arrival takes its last step at once, since the
 // divisors will go past it, and that leaves the line before it as the chain's end.
-fn open_chains(edit table: Draft, side: Side) {
+fn open_chains(edit table: Draft, side: Side, scope: Scope = Scope {}) -> i128 {
   var search = Search.new(table, side), farthest: i128 = 0
   var ends_left = search.lines.count(line => line.wanted > 0)
   while ends_left > 0 and search.queue.pop(is_nearer) is some(arrival) {
+    if arrival.distance > scope.reach { break }
+
     edit line = search.lines[arrival.line]
     if line.distance is not none { continue }
 
@@ -69,13 +103,17 @@ fn open_chains(edit table: Draft, side: Side) {
     }
 
     line.distance = arrival.distance
-    for cell in table.lines[arrival.line].cells { search.follow(table, arrival.line, cell) }
+    for cell in table.lines[arrival.line].cells {
+      if scope.has(cell) { search.follow(table, arrival.line, cell) }
+    }
   }
 
   for index, line in search.lines {
     lead = farthest - (line.distance else continue)
     table.lines[index].log_divisor -= lead * table.step_after(index, side).change
   }
+
+  farthest
 }
 
 type Arrival { distance: i128, line: Int, cell: Int? }
@@ -115,9 +153,11 @@ inline fn Search.add(edit self, arrival: Arrival) {
 }
 
 // Moves one unit along each of as many open chains as can be used together.
-fn transfer(edit table: Draft) {
+fn transfer(edit table: Draft, scope: Scope = Scope {}) {
   var routes = List<Route>(), moves = List<(Int, Step)>()
   for index, cell in table.cells {
+    if not scope.has(index) { continue }
+
     for step in Step.all {
       if table.room(cell, step) == 0 {
         (from, to) = cell.ends(step)

@@ -1,5 +1,5 @@
 import ../model/request { Request }
-import ./samples { counts_of, is_consistent, possible_request }
+import ./samples { counts_of, is_consistent, limited_request, possible_request }
 
 test "a chain fills a cell that scaling stalls before" {
   weights: List<List<Int>> = [[1_000_000_000, 1], [0, 1]]
@@ -13,7 +13,7 @@ test "a chain fills a cell that scaling stalls before" {
   for _ in 0..10 { scaling.scale_every_line(edit table) }
   expect table.imbalance() == 2
 
-  open_chains(edit table, :rows)
+  _ = open_chains(edit table, :rows)
   transfer(edit table)
   expect counts_of(table) == [9, 1, 10]
 }
@@ -24,7 +24,7 @@ test "opening chains keeps cells rounded, and lets a unit move" (seed: Int, side
   scaling.scale_every_line(edit table)
   before = table.imbalance()
 
-  open_chains(edit table, side)
+  _ = open_chains(edit table, side)
   expect table.imbalance() <= before and is_consistent(table)
 
   transfer(edit table)
@@ -55,7 +55,17 @@ test "one search opens many chains between the same two lines" {
   }
 
   expect is_consistent(table)
-  open_chains(edit table, :rows)
+  _ = open_chains(edit table, :rows)
   transfer(edit table)
   expect table.imbalance() == 0 and is_consistent(table)
+}
+
+test "searches keep cells rounded that are out of their scope" (seed: Int) {
+  var table = Draft(each(possible_request(seed, 12, 1000, 6), limited_request(seed, 12, 1000, 6)))
+  while table.coarseness > 0 { table.refine() }
+  scaling.scale_every_line(edit table)
+  before = table.imbalance()
+
+  search_nearby(edit table, 0, draft.widest_gap >> each(0, 12, 15, 18))
+  expect table.imbalance() <= before and is_consistent(table)
 }
