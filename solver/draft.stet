@@ -12,7 +12,7 @@ import ../model/request { Limits, Request, Side, wide_sum }
 import ./logarithm
 
 // Dealing out this many units costs about as much as refining once.
-pub const most_units_per_cell = 4
+const most_units_per_cell = 4
 
 // Weights and counts have at most about 64 bits. So a cell whose divisors multiply to 2^128 or more
 // is far below its minimum, and one whose divisors multiply to 2^-128 or less is far above its

@@ -91,7 +91,7 @@ fn conductance(table: Draft, cell: Cell) -> F64 {
 // still quick to deal out.
 fn strides_to_take(table: Draft, supplies: [F64], strides: [i128]) -> Int {
   direction = strides.map(logarithm.to_natural)
-  most_imbalance = F64(table.imbalance() + draft.most_units_per_cell * table.cells.size)
+  most_imbalance = F64(max(table.imbalance(), table.cells.size))
   var taken = 0, may_change = List.filled_by(table.cells.size, index => index)
   for bit in reverse 0..stride_bits {
     tried = taken + (1 << bit)

@@ -37,7 +37,7 @@ test "a move keeps cells rounded and in their limits, and can't add many units" 
     before = table.imbalance()
     _ = scale(edit table)
     expect is_consistent(table)
-    expect table.imbalance() <= 2 * before + draft.most_units_per_cell * table.cells.size
+    expect table.imbalance() <= before + max(before, table.cells.size)
     for index, limits in table.limits {
       unit = i128(1) << table.coarseness
       real_count = table.cells[index].count * unit
