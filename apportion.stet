@@ -11,8 +11,8 @@ import ./model/ties
 import ./solver/divisors
 import ./solver/draft { Draft }
 import ./solver/feasibility
+import ./solver/forced
 import ./solver/rounding
-import ./solver/transfer
 
 pub type Limits = request.Limits
 
@@ -94,7 +94,7 @@ fn search(possible: Request) -> Answer {
   claim answer.is_valid(possible, result) and ties.are_real(possible, result)
 
   var table = Draft(possible)
-  transfer.settle(edit table)
+  forced.settle(edit table)
   found = divisors.choose(table, possible.weights).answer()
   if not found.is_valid_for(possible) { panic("the search found an answer that breaks the rules") }
   if not ties.are_on_rings(possible, found) { panic("the search marked a cell that can't change") }

@@ -123,10 +123,17 @@ pub fn Draft.new(request: Request) -> Draft {
   }
 
   for edit line in lines { line.shortfall >>= coarseness }
-  var table = Draft { row_count, coarseness, lines, cells, limits }
-  for index in 0..table.limits.size { table.keep_limits(index) }
-  table.count_real_limits()
+  var table = Draft { row_count, coarseness, lines, cells, limits: [] }
+  table.set_limits(limits)
   table
+}
+
+// Brings each cell inside its new limits. If that frees a held one, the caller has to move the
+// divisors to match.
+pub fn Draft.set_limits(edit self, take limits: List<Limits>) {
+  @limits = limits
+  for index in 0..@limits.size { @keep_limits(index) }
+  @count_real_limits()
 }
 
 // Brings a cell inside its limits, and notes whether it's at either.

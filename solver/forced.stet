@@ -1,0 +1,84 @@
+// Sets aside the cells that have the same count in every possible table.
+//
+// Limits can split the lines into groups that have nothing to spare for each other. A search would
+// still send units between them, and only learn slowly how far apart their divisors have to be. So
+// the cells between groups are fixed during the search, and the groups are moved apart afterward.
+
+import graph { Components, Graph }
+import ../model/request { Limits }
+import ./draft { Draft }
+import ./flow { Route }
+import ./logarithm
+import ./newton
+import ./transfer
+
+// Does what `transfer.settle` does, for a new draft.
+pub fn settle(edit table: Draft) {
+  if table.limits.is_empty() or not newton.suits(table) { return transfer.settle(edit table) }
+
+  limits = copy table.limits
+  counts = any_possible_counts(table)
+  groups = groups_of(table, counts)
+  table.set_limits(List.filled_by(limits.size, index => {
+    (cell, count) = (table.cells[index], counts[index])
+    is_forced = groups.labels[cell.row] != groups.labels[cell.column]
+    if is_forced { Limits { minimum: count, maximum: count } } else { limits[index] }
+  }))
+
+  transfer.settle(edit table)
+  table.set_limits(limits)
+  for group in 0..groups.count { move_clear(edit table, groups, group) }
+}
+
+// Returns a count for each cell, in real units, that keeps the totals and the limits.
+fn any_possible_counts(table: Draft) -> List<Int> {
+  var supplies = List.filled_by(table.lines.size, line => {
+    i128(table.lines[line].total * table.step_after(line, :rows).change)
+  })
+
+  var routes = List<Route>()
+  for index, cell in table.cells {
+    Limits { minimum, maximum } = table.limits[index]
+    supplies[cell.row] -= minimum
+    supplies[cell.column] += minimum
+    capacity = (maximum else Int.max_value()) - minimum
+    routes.push(Route { from: cell.row, to: cell.column, capacity })
+  }
+
+  amounts = flow.send(supplies, routes).amounts
+  List.filled_by(amounts.size, index => table.limits[index].minimum + amounts[index])
+}
+
+// Two lines are in the same group if a unit could go around a ring through both. A chain can only
+// lead from a group to an earlier one.
+fn groups_of(table: Draft, counts: [Int]) -> Components {
+  Graph
+    .filled_by(table.lines.size, (edit edges, line) => {
+      is_row = table.side_of(line) is :rows
+      for index in table.lines[line].cells {
+        Limits { minimum, maximum } = table.limits[index]
+        can_step = if is_row { maximum != counts[index] } else { minimum != counts[index] }
+        if can_step { edges.add(table.cells[index].across(line)) }
+      }
+    })
+    .strongly_connected_components()
+}
+
+// Moves a group's divisors together, until no cell that leads out of it is due to step. The margin
+// is about a third of a unit.
+fn move_clear(edit table: Draft, groups: Components, group: Int) {
+  var distance: i128 = 0
+  for line in groups.members(group) {
+    for index in table.lines[line].cells {
+      cell = table.cells[index]
+      if groups.labels[cell.across(line)] == group { continue }
+
+      room = table.room(cell, table.step_after(line, :rows)) else continue
+      distance = max(distance, logarithm.one / (2 * cell.count + 2) - room)
+    }
+  }
+
+  for line in groups.members(group) {
+    table.lines[line].log_divisor += distance * table.step_after(line, :rows).change
+  }
+}
