@@ -1,7 +1,7 @@
 # Notes
 
 ## Open questions about the spec
-- **What should an office get when the rounded divisors wouldn't give the seats?** The ticket rounds every divisor, but that can move a quotient onto, off or over a half, against rules 3, 4 and 7. With 1 digit, the README's first table would print 5210 ÷ 1000 ÷ 1 beside 4 seats. Refusing would break rule 9. So on just those requests, some divisors keep more digits than were asked for. Nothing but their length shows it. It's the usual case: of 461 random tables of 9 by 8 that had a divisor of more than 3 digits, 404 still had one after asking for 3. A search for other divisors might shorten more, but they wouldn't be today's rounded, and short ones don't always exist.
+None.
 
 ## Rules that must always hold
 1. Every row and every column gets exactly its total.
@@ -18,9 +18,10 @@
 ## Other rules
 - A quotient goes to the nearest whole number (Sainte-Laguë, or Webster). Always rounding down (D'Hondt) or up (Adams) isn't offered.
 - Weights are whole, so that an exact tie has a meaning. Multiplying every weight by 100 to clear two decimal places gives an equally valid table.
-- No fixed rule picks the winner of a tie. The same request always gets the same table from one version, but that isn't a fair draw, and a change to the search can change it.
+- No fixed rule picks the winner of a tie. The same request always gets the same table from one version, but that isn't a fair draw, and a change to the search can change it. So can a limit that rules out no table.
 - `is_valid_for` accepts someone else's lone marked half, which no other table could change, and `has_ties` then reports the mark. `solve` never returns one.
 - `is_valid_for` accepts someone else's answer that holds a cell which other divisors wouldn't, if the cell is marked.
+- An answer that was settled by lot still marks its tied cells, so `has_ties` stays true of it.
 - `is_valid_for` doesn't ask how long the divisors are, whatever digits the request wants.
 - A tie's divisors may be fractions, even where decimals would do: weights `[[3, 1], [3, 1]]` with totals of 1 get row divisors of `20/3`.
 - Row totals and column totals that add up to different sums make a request malformed, and not impossible.
@@ -32,5 +33,5 @@
 - Divisors are scaled so that the middle one of the columns whose total is above 0 is near 1, in each separate part of the table. Parts that are joined only through lines whose total is 0 count as separate. A row's then reads as about the weight that earns one unit. They're short in ordinary tables, but not always the shortest possible.
 - A request that asks for digits gets the divisors that it would get without asking, each rounded to that many significant digits with a half going up, whenever those still give every count and mark. Otherwise they're rounded one at a time, rows before columns, until each that's left would make one of its cells come out wrong. Those stay as they are, at their full length, as does that of any row or column with a tie. No other divisors are searched for, though shorter ones may exist.
 - A request for fewer than 1 digit is malformed, even if it's also impossible, and no answer is valid for it. Any other mistake in it is named first.
-- A held mark describes the divisors that were chosen. Where limits change the table or settle a tie, other divisors might hold fewer cells, or different ones.
+- A held mark describes the divisors that were chosen, and needn't mean that its limit changed a count. Where limits change the table or settle a tie, other divisors might hold fewer cells, or different ones.
 - A cell with a positive weight can get nothing, unless it's given a minimum.

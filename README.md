@@ -128,7 +128,7 @@ Weights, totals and limits can be any Ints from 0 up. Rows and columns are numbe
 **Adding up a refusal.** Short rows need their totals, plus the minimums of other rows' cells in the named columns. Available to them are those columns' totals, plus the maximums of their own weighted cells in other columns. Short columns are the mirror image, and either list of lines may be empty.
 
 ## How it works
-A maximum flow first decides whether the totals and limits can be met. Rows and columns are then scaled in turn, singly and in clusters, and single units are transferred along chains to settle what remains. Large totals are solved coarsely first, and then refined. The search uses fixed-point logarithms, and magnifies any race that's too close for them. Its last step uses exact fractions, so no float ever decides a cell. A request with limits is first solved without them, to see whether they matter. Divisors are rounded last, once the table is settled.
+A maximum flow first decides whether the totals and limits can be met. Rows and columns are then scaled in turn, singly and in clusters, or all together by Newton's method if that's slow. Single units are transferred along chains to settle what remains. In a large table, cells that the limits force are set aside first. Large totals are solved coarsely first, and then refined. The search uses fixed-point logarithms, and magnifies any race that's too close for them. Its last step uses exact fractions, so no float ever decides a cell. A request with limits is first solved without them, to see whether they matter. Divisors are rounded last, once the table is settled.
 
 ## How long it takes
 A council's table takes under a millisecond. With random weights, 100,000 by 2 takes from 1 to 6 seconds as its totals grow, and 1,000 by 1,000 takes from 3 to 30. Weights of wildly different sizes took the thin one to 30 seconds.
@@ -137,24 +137,39 @@ With limits on every cell, an ordinary table usually takes 2 to 3 times as long,
 
 | Counts up to | No limits | Limits on every cell |
 |-|-|-|
-| 3 | 3 seconds | 3 to 8 seconds |
-| 1,000 | 5 seconds | 7 to 16 seconds |
-| 10^12 | 16 seconds | 16 to 50 seconds, or 90 if every cell has to reach its maximum |
+| 3 | 4 seconds | 4 to 9 seconds |
+| 1,000 | 6 seconds | 7 to 15 seconds |
+| 10^12 | 18 seconds | 17 to 41 seconds |
 
-Limits on counts of wildly different sizes cost more. The worst that was tried, 260 by 260, took 12 seconds, against 0.7 without them.
+Weights or limits that follow the diagonal take up to about 4 times as long as an ordinary table. slow/patterned_times.stet times them, here in seconds:
+
+| Table | 500 by 500, counts up to 10^9 | 1,000 by 1,000, up to 1,000 | Up to 10^6 | Up to 10^9 |
+|-|-|-|-|-|
+| Ordinary | 3 | 5 | 8 | 12 |
+| Heavy near the diagonal | 3 | 11 | 12 | 22 |
+| Weights that halve with each step from it | 2 | 7 | 26 | 15 |
+| Fixed outside a band | 5 | 12 | 21 | 27 |
+| Minimums below the diagonal, and maximums above | 5 | 9 | 19 | 26 |
 
 Asking for digits added up to about a fifth to the time, on tables of up to a million cells.
 
-**The limit is a large square table that's full of forced zeros or near ties.** There the time grows faster than the number of cells. slow/limits.stet times such tables:
+**Two kinds of large square table can take more than 6 times as long as an ordinary one.** One is full of near ties. slow/limits.stet times those, beside tables of forced zeros:
 
 | Table | Totals force many weighted cells to 0 | Every two rows nearly tie |
 |-|-|-|
 | 10,000 by 2 | half a second | |
 | 100,000 by 2 | 5 seconds | |
-| 300 by 300 | 2 seconds | 1 to 6 seconds |
-| 1,000 by 1,000 | 90 seconds | 90 seconds to 3 minutes |
+| 300 by 300 | 1 second | half a second to 3 seconds |
+| 1,000 by 1,000 | 22 seconds | 25 to 90 seconds |
 
-The slowest table of a million cells that's been tried took 5 minutes. Divisors of such tables can also run to thousands of digits. These are measurements, and no bound is proved. `solve` has no time limit of its own, so if strangers send the requests, limit their size or call it through `tasks.isolated`.
+The other has minimums below the diagonal and maximums above it that almost force every cell, but not quite. These were timed at 1,000 by 1,000:
+
+| Loosened by one unit | Counts up to 3 | Up to 1,000 | Up to 10^9 | Up to 10^15 |
+|-|-|-|-|-|
+| Only the bottom left cell | 32 seconds | 23 seconds | 44 seconds | 2 minutes |
+| Every cell | 8 seconds | 14 seconds | 58 seconds | 2 minutes, or 3 if their sizes differ wildly |
+
+Divisors of such tables can also run to thousands of digits. These are measurements, and no bound is proved. `solve` has no time limit of its own, so if strangers send the requests, limit their size or call it through `tasks.isolated`.
 
 ## What's proved, checked and tested
 A valid answer is one that follows the first three rules below. The proofs cover every answer and refusal that `solve` gives, but that it always gives one is only tested. They rely on the claims of the `big` package.
@@ -181,7 +196,8 @@ A valid answer is one that follows the first three rules below. The proofs cover
 **Only tested.**
 - Every request that's neither malformed nor impossible gets an answer: the search ends, and passes its checks without a panic. This is tried on generated tables of many shapes, up to 24 by 24 with numbers up to the largest Int, with and without limits. Without them it's also tried on sparse ones up to 200 by 200, and on one of a million cells. With them, tables of that size are in slow/limited_times.stet.
 - Long, thin tables of many kinds, with forced zeros or near ties, take at most 20 times as long as an ordinary table of their size (test/pace.stet and slow/long_pace.stet).
-- With limits on every cell, ordinary tables of 200 by 200 and 10,000 by 3, with counts up to 1,000, take at most 6 times as long as without (test/limited_pace.stet). With larger counts and most cells fixed, it can be 90 times or more (REVIEWS.md).
+- With limits on every cell, ordinary tables of 200 by 200 and 10,000 by 3, with counts up to 1,000, take at most 6 times as long as without (test/limited_pace.stet).
+- The four patterns that follow the diagonal take at most 6 times as long as an ordinary table, at 300 by 300 (test/patterned_pace.stet) and at 500 and 1,000 (slow/patterned_times.stet). So do shuffled bands of 200 by 200, whose other cells are empty, light, fixed or limited (test/banded_pace.stet).
 - A refusal names all the separate shortages on one side, in the fewest rows and columns that show them all. Requests up to 7 by 7, or 5 by 5 with limits, are compared with a search of every set of lines.
 - Divisors are in their lowest terms, are decimals outside ties, and are short in ordinary tables. Of the columns whose total is above 0, the middle divisor is near 1, so a row's reads as about the weight that earns one unit. Parties that win nothing don't change that scale.
 - When digits are asked for, every divisor is rounded as described if that leaves the answer valid. Otherwise each is either rounded so, or unchanged because rounding it too would make the answer invalid. This is compared with rounding the printed digits, on tables up to 5 by 5.

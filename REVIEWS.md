@@ -1,4 +1,5 @@
 # Reviews
+Nothing below is still open. The four bugs are fixed, and an answer that's settled by lot now passes the check against the original request. The owner settled the other questions as the package stands, and README.md and NOTES.md give those rules.
 
 ## 2027-01-07, at 886e4f1
 One bug, which is slowness. No wrong answer and no panic was found.
