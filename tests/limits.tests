@@ -1,7 +1,6 @@
 // Worked examples of minimums and maximums.
 
 import apportion { Answer, Bottleneck, Hold, Request }
-import random
 import ../solver/samples { possible_request, with_limits_around }
 
 fn all_ones(row_totals: [Int], column_totals: [Int]) -> Request {
@@ -78,37 +77,6 @@ test "a minimum settles a tie" {
   found = apportion.solve(request)
   expect found.counts == [[0, 1], [1, 0]]
   expect found.held.get((0, 1)) == :raised and not found.has_ties()
-}
-
-fn tied_cells(found: Answer) -> List<(Int, Int)> {
-  var cells = List<(Int, Int)>()
-  for row, ties in found.ties {
-    for column, tie in ties {
-      if tie is not none { cells.push((row, column)) }
-    }
-  }
-
-  cells
-}
-
-test "drawing lots by minimums ends in one of the tables that tied" (seed: Int) {
-  var request = possible_request(seed, 6, each(1, 3), 3), rng = random.new(seed)
-  first = apportion.solve(request)
-  var found = copy first
-  while rng.choice(tied_cells(found)) is some((row, column)) {
-    won = found.counts[row][column] + Int(found.ties[row][column] == :rounded_down)
-    request.minimums[(row, column)] = won
-    found = apportion.solve(request)
-    expect found.counts[row][column] == won and found.ties[row][column] is none
-  }
-
-  for row, counts in found.counts {
-    for column, count in counts {
-      change = count - first.counts[row][column]
-      expect change == 0
-        or (change, first.ties[row][column]) is (1, some(:rounded_down)) | (-1, some(:rounded_up))
-    }
-  }
 }
 
 test "a half that a maximum rules out is cut, and not tied" {

@@ -88,3 +88,23 @@ test "a table that didn't tie gets no answer" {
   )
   expect apportion.solve(request).with_counts(request, counts) is none
 }
+
+test "drawing lots by minimums ends in one of the tables that tied" (seed: Int) {
+  var request = possible_request(seed, 6, each(1, 3), 3), rng = random.new(seed)
+  first = apportion.solve(request)
+  var found = copy first
+  while rng.choice(tied_cells(found)) is some((row, column)) {
+    won = found.counts[row][column] + Int(found.ties[row][column] == :rounded_down)
+    request.minimums[(row, column)] = won
+    found = apportion.solve(request)
+    expect found.counts[row][column] == won and found.ties[row][column] is none
+  }
+
+  for row, counts in found.counts {
+    for column, count in counts {
+      change = count - first.counts[row][column]
+      expect change == 0
+        or (change, first.ties[row][column]) is (1, some(:rounded_down)) | (-1, some(:rounded_up))
+    }
+  }
+}
