@@ -42,6 +42,44 @@ test "minimums, maximums and a fixed cell work together" {
   expect found.held.get((0, 0)) == :cut and not found.has_ties()
 }
 
+test "a table whose cells are all fixed gets those counts, and divisors of 1" {
+  fixed = Map.of_pairs([((0, 0), 1), ((0, 1), 4), ((1, 0), 4), ((1, 1), 1)])
+  found = apportion.solve(Request {
+    weights: [[9, 1], [1, 9]],
+    row_totals: [5, 5],
+    column_totals: [5, 5],
+    minimums: fixed,
+    maximums: fixed,
+  })
+
+  expect found.counts == [[1, 4], [4, 1]] and not found.has_ties()
+  expect "{found.row_divisors} {found.column_divisors}" == "[1, 1] [1, 1]"
+  expect found.held
+    == Map.of_pairs([((0, 0), Hold.cut), ((0, 1), :raised), ((1, 0), :raised), ((1, 1), :cut)])
+}
+
+test "limits force a wide table, and hold no cell of its empty column" {
+  shares = List.filled_by(20, row => List.filled_by(20, column => 1 + (row + column) % 3) + [0])
+  var request = Request {
+    weights: List.filled_by(20, row => List.filled_by(21, column => 1 + row + 2 * column)),
+    row_totals: shares.map(row => row.sum()),
+    column_totals: List.filled_by(21, column => shares.sum(row => row[column])),
+  }
+
+  for row, line in shares {
+    for column, share in line {
+      if column < row { request.minimums[(row, column)] = share }
+      if column > row { request.maximums[(row, column)] = share }
+    }
+  }
+
+  expect request.row_totals[..3] == [39, 41, 40]
+
+  found = apportion.solve(request)
+  expect found.counts == shares and found.is_valid_for(request) and not found.has_ties()
+  expect not found.held.is_empty() and found.held.all((cell, _) => cell.1 != 20)
+}
+
 test "limits that the table keeps anyway hold nothing" {
   var request = Request {
     weights: [[5210, 3120, 1480], [2050, 4400, 3900], [1700, 640, 2980]],

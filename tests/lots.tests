@@ -77,6 +77,49 @@ test "any draw ends in a valid answer that marks the same cells" (seed: Int) {
   for (row, column) in winners { expect found.ties[row][column] == :rounded_up }
 }
 
+test "one of two separate ties can fall the other way" {
+  request = Request {
+    weights: [[10, 10, 0, 0], [10, 10, 0, 0], [0, 0, 6, 6], [0, 0, 6, 6]],
+    row_totals: [1, 1, 1, 1],
+    column_totals: [1, 1, 1, 1],
+  }
+
+  first = apportion.solve(request)
+  expect first.counts == [[0, 1, 0, 0], [1, 0, 0, 0], [0, 0, 0, 1], [0, 0, 1, 0]]
+  expect "{first.row_divisors} {first.column_divisors}" == "[20, 20, 12, 12] [1, 1, 1, 1]"
+  expect first.held.is_empty()
+
+  other = Answer {
+    ..first,
+    counts: [[1, 0, 0, 0], [0, 1, 0, 0], [0, 0, 0, 1], [0, 0, 1, 0]],
+    ties: [
+      [:rounded_up, :rounded_down, none, none],
+      [:rounded_down, :rounded_up, none, none],
+      [none, none, :rounded_down, :rounded_up],
+      [none, none, :rounded_up, :rounded_down],
+    ],
+  }
+
+  expect first.with_counts(request, other.counts) == other
+  expect first.with_counts(request, first.counts) == first
+
+  in_zero_weights: List<List<Int>> = [[0, 0, 1, 0], [0, 1, 0, 0], [1, 0, 0, 0], [0, 0, 0, 1]]
+  expect first.with_counts(request, in_zero_weights) is none
+}
+
+test "a table that would have tied gets no answer if a limit rules it out" {
+  free = Request { weights: [[10, 10], [10, 10]], row_totals: [1, 1], column_totals: [1, 1] }
+  request = Request { ..free, minimums: Map.of_pairs([((0, 1), 1)]) }
+  found = apportion.solve(request)
+  expect found.counts == [[0, 1], [1, 0]]
+  expect found.held == Map.of_pairs([((0, 1), Hold.raised)]) and not found.has_ties()
+  expect found.with_counts(request, [[1, 0], [0, 1]]) is none
+
+  without_minimum = apportion.solve(free)
+  expect not without_minimum.is_valid_for(request)
+  expect without_minimum.with_counts(request, found.counts) is none
+}
+
 test "a table that didn't tie gets no answer" {
   request = Request { weights: [[10, 10], [10, 10]], row_totals: [5, 5], column_totals: [5, 5] }
   counts: List<List<Int>> = each(
