@@ -1,7 +1,8 @@
 // Times the tables with limits on every cell that README.md gives, which takes about seven minutes.
 // Build it with `stet build slow/limited_times.stet -o tmp/limited_times`.
 
-import ../test/limited_pace { Style, request, time_to_solve }
+import ../test/limited_pace { Style, request }
+import ../test/support/timing { time_to_solve }
 
 fn main() {
   for most_count in [3, 1000, 1_000_000_000_000] {

@@ -3,6 +3,7 @@
 
 import apportion { Request }
 import random
+import ../test/support/timing
 
 // Each row has a column of its own, in turn, and has weight in that one and all before it. The
 // totals only use the rows' own columns, which forces every other cell to 0. With two columns, the
@@ -32,16 +33,9 @@ fn near_ties(size: Size, bits: Size, has_large_counts: Bool) -> Request {
   }
 }
 
-fn run(name: Str, wanted: Request) {
-  start = Clock.monotonic()
-  answer = apportion.solve(wanted)
-  Console.print("{name}: {Clock.monotonic() - start}")
-  if not answer.is_valid_for(wanted) { panic("the answer isn't valid") }
-}
-
 fn run_staircase(rows: Size, columns: Size, most_total: Int) {
-  name = "{rows} by {columns}, with row totals up to {most_total}"
-  run(name, staircase(rows, columns, most_total))
+  name = "with row totals up to {most_total}"
+  timing.print_time(name, staircase(rows, columns, most_total))
 }
 
 fn main() {
@@ -55,7 +49,7 @@ fn main() {
   run_staircase(300, 300, 1_000_000)
   run_staircase(1000, 1000, 1_000_000)
   for size in [300, 1000] {
-    run("{size} by {size} near ties, with totals of 1", near_ties(size, 29, false))
-    run("{size} by {size} near ties, with large totals", near_ties(size, 52, true))
+    timing.print_time("near ties, with totals of 1", near_ties(size, 29, false))
+    timing.print_time("near ties, with large totals", near_ties(size, 52, true))
   }
 }

@@ -4,10 +4,9 @@
 
 import apportion { Request }
 import random
-import ./limited_pace { time_to_solve }
-import ./pace
-import ./patterned_pace { most_times_slower }
+import ./support/timing
 
+const most_times_slower = 6
 const size = 200
 const most_count = 100_000_000
 
@@ -54,11 +53,11 @@ fn request(below: Cells, above: Cells, edit rng: random.Rng) -> Request {
 
 fn main() -> u8 {
   var rng = random.new(7), slow_count = 0
-  usual = time_to_solve(request(:free, :free, edit rng))
+  usual = timing.time_to_solve(request(:free, :free, edit rng))
   for at, below in Cells.all[1..] {
     for above in Cells.all[1 + at..] {
       wanted = request(below, above, edit rng)
-      slow_count += pace.count_slow("{below} and {above}", wanted, usual * most_times_slower)
+      slow_count += timing.count_slow("{below} and {above}", wanted, usual * most_times_slower)
     }
   }
 

@@ -1,8 +1,8 @@
 // Asking for digits should add little to the time, however many are asked for.
 
 import apportion { Request }
-import ./limited_pace { request, time_to_solve }
-import ./pace
+import ./limited_pace { request }
+import ./support/timing
 
 // These take up to about 1.2 times as long. The rest allows for a busy machine, and for the table
 // being turned.
@@ -14,10 +14,10 @@ fn main() -> u8 {
     request(:narrow, 200, 200, 1000),
     request(:loose, 10_000, 3, 1000).without_limits(),
   ] {
-    usual = time_to_solve(plain)
+    usual = timing.time_to_solve(plain)
     for digits in [1, 4, 7, Int.max_value()] {
       wanted = Request { ..plain, divisor_digits: digits }
-      slow_count += pace.count_slow("{digits} digits", wanted, usual * most_times_slower)
+      slow_count += timing.count_slow("{digits} digits", wanted, usual * most_times_slower)
     }
   }
 

@@ -2,6 +2,7 @@
 
 import apportion { Request }
 import random
+import ./support/timing
 
 type Pattern = varied | equal | nearly_equal | banded | triangular | lopsided
 
@@ -38,10 +39,7 @@ fn request(pattern: Pattern, rows: Size, columns: Size, most_count: Int) -> Requ
 
 fn run(pattern: Pattern, rows: Size, columns: Size, most_count: Int, digits: Int? = none) {
   wanted = Request { ..request(pattern, rows, columns, most_count), divisor_digits: digits }
-  start = Clock.monotonic()
-  answer = apportion.solve(wanted)
-  Console.print("{pattern}, {rows} by {columns}: {Clock.monotonic() - start}")
-  if not answer.is_valid_for(wanted) { panic("the answer isn't valid") }
+  timing.print_time("{pattern}", wanted)
 }
 
 fn main() {

@@ -2,7 +2,7 @@
 
 import apportion { Request }
 import random
-import ./pace
+import ./support/timing
 
 // The slowest of these take about 2.5 times as long.
 const most_times_slower = 6
@@ -44,20 +44,14 @@ pub fn request(style: Style, rows: Size, columns: Size, most_count: Int) -> Requ
   wanted
 }
 
-pub fn time_to_solve(wanted: Request) -> Duration {
-  start = Clock.monotonic()
-  _ = apportion.solve(wanted)
-  Clock.monotonic() - start
-}
-
 fn main() -> u8 {
   var slow_count = 0
   for (rows, columns, most_count) in [(200, 200, 3), (200, 200, 1000), (10_000, 3, 1000)] {
-    usual = time_to_solve(request(:loose, rows, columns, most_count).without_limits())
+    usual = timing.time_to_solve(request(:loose, rows, columns, most_count).without_limits())
     for style in Style.all {
       wanted = request(style, rows, columns, most_count)
       name = "{style}, with counts up to {most_count}"
-      slow_count += pace.count_slow(name, wanted, usual * most_times_slower)
+      slow_count += timing.count_slow(name, wanted, usual * most_times_slower)
     }
   }
 

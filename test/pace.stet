@@ -4,7 +4,7 @@
 
 import apportion { Request }
 import random
-import tasks
+import ./support/timing
 
 // The slowest of these take about 5 times as long as an ordinary table.
 const most_times_slower = 20
@@ -76,60 +76,26 @@ fn near_ties(bits: Size, has_large_counts: Bool, row_count: Size, column_count: 
   Request { weights, row_totals, column_totals }
 }
 
-fn turned(tall: Request) -> Request {
-  Request {
-    weights: List.filled_by(
-      tall.column_totals.size,
-      column => tall.weights.map(row => row[column]),
-    ),
-    row_totals: tall.column_totals,
-    column_totals: tall.row_totals,
-    minimums: turned_limits(tall.minimums),
-    maximums: turned_limits(tall.maximums),
-  }
-}
-
-fn turned_limits(limits: Map<(Int, Int), Int>) -> Map<(Int, Int), Int> {
-  Map.of_pairs(limits.map((cell, limit) => ((cell.1, cell.0), limit)))
-}
-
-fn time_limit(row_count: Size, column_count: Size) -> Duration {
-  usual =
-    request(Kind { layout: :full, weights: :ordinary, units: :everywhere }, row_count, column_count)
-  start = Clock.monotonic()
-  _ = apportion.solve(usual)
-  (Clock.monotonic() - start) * most_times_slower
-}
-
-// Solves a table both ways up, and returns how many of the two ran out of time.
-pub fn count_slow(name: Str, tall: Request, limit: Duration) -> Int {
-  var count = 0
-  limits = tasks.Limits { cpu: :total(limit) }
-  for wanted in [tall, turned(tall)] {
-    _ = tasks.isolated(limits: limits, () => apportion.solve(wanted)) catch tasks.StopReport(stop) {
-      Log.line("{name}, {wanted.row_totals.size} by {wanted.column_totals.size}: {stop}")
-      count += 1
-    }
-  }
-
-  count
-}
-
 pub fn slow_tables(row_count: Size, column_count: Size, layouts: [Layout]) -> Int {
-  limit = time_limit(row_count, column_count)
+  ordinary = Kind { layout: :full, weights: :ordinary, units: :everywhere }
+  limit = timing.time_to_solve(request(ordinary, row_count, column_count)) * most_times_slower
   var count = 0
   for layout in layouts {
     for weights in Weights.all {
       for units in Units.all {
         kind = Kind { layout, weights, units }
-        count += count_slow("{kind}", request(kind, row_count, column_count), limit)
+        count += timing.count_slow("{kind}", request(kind, row_count, column_count), limit)
       }
     }
   }
 
   for (bits, has_large_counts) in [(30, false), (46, false), (61, false), (30, true), (48, true)] {
     tall = near_ties(bits, has_large_counts, row_count, column_count)
-    count += count_slow("near ties of {bits} bits, large counts {has_large_counts}", tall, limit)
+    count += timing.count_slow(
+      "near ties of {bits} bits, large counts {has_large_counts}",
+      tall,
+      limit,
+    )
   }
 
   count

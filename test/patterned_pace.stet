@@ -2,8 +2,7 @@
 // the ordinary table that's drawn from the same numbers.
 
 import apportion { Request }
-import ./limited_pace { time_to_solve }
-import ./pace
+import ./support/timing
 
 // The slowest of these take about 2.5 times as long.
 pub const most_times_slower = 6
@@ -71,11 +70,11 @@ fn main() -> u8 {
 
   var slow_count = 0
   for most_count in [1000, 1_000_000_000] {
-    usual = time_to_solve(request(:ordinary, 300, most_count))
+    usual = timing.time_to_solve(request(:ordinary, 300, most_count))
     for pattern in Pattern.all[1..] {
       name = "{pattern}, with counts up to {most_count}"
       wanted = request(pattern, 300, most_count)
-      slow_count += pace.count_slow(name, wanted, usual * most_times_slower)
+      slow_count += timing.count_slow(name, wanted, usual * most_times_slower)
     }
   }
 
