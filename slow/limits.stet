@@ -3,22 +3,23 @@
 
 import apportion { Request }
 import random
+import ../test/support/hidden_table { HiddenTable }
 import ../test/support/timing
 
 // Each row has a column of its own, in turn, and has weight in that one and all before it. The
 // totals only use the rows' own columns, which forces every other cell to 0. With two columns, the
 // even rows have weight in column 0 only, and the odd rows in both.
 fn staircase(rows: Size, columns: Size, most_total: Int) -> Request {
-  var rng = random.new(7), weights = List.filled(rows, List.filled(columns, 0))
-  var row_totals = List<Int>(), column_totals = List.filled(columns, 0)
+  var rng = random.new(7), table = HiddenTable(rows, columns)
   for row in 0..rows {
     own = row % columns
-    for column in 0..=own { weights[row][column] = rng.between(1, 1_000_000) }
-    row_totals.push(rng.between(1, most_total))
-    column_totals[own] += row_totals[row]
+    for column in 0..=own {
+      weight = rng.between(1, 1_000_000)
+      table.fill(row, column, weight, if column == own { rng.between(1, most_total) } else { 0 })
+    }
   }
 
-  Request { weights, row_totals, column_totals }
+  table.request
 }
 
 // Each weight is about 2^bits, and grows a little along its row and its column, so that any two

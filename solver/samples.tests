@@ -2,6 +2,7 @@
 
 import random
 import ../model/request { Request }
+import ../test/support/hidden_table { HiddenTable }
 import ./draft { Draft, Step }
 
 // Three parties in three districts.
@@ -11,16 +12,15 @@ pub const election = Request {
   column_totals: [7, 5, 8],
 }
 
-// Returns a request that's known to be possible, since its totals come from a hidden table. About a
-// quarter of its weights are zero.
+// Returns a request that's known to be possible. About a quarter of its weights are zero.
 pub fn possible_request(seed: Int, most_lines: Int, most_weight: Int, most_count: Int) -> Request {
-  with_hidden_table(seed, most_lines, most_weight, most_count).0
+  random_table(seed, most_lines, most_weight, most_count).request
 }
 
 // Returns a possible request with limits.
 pub fn limited_request(seed: Int, most_lines: Int, most_weight: Int, most_count: Int) -> Request {
-  (request, counts) = with_hidden_table(seed, most_lines, most_weight, most_count)
-  with_limits_around(request, counts, seed)
+  table = random_table(seed, most_lines, most_weight, most_count)
+  with_limits_around(table.request, table.counts, seed)
 }
 
 // Adds limits that these counts keep. The seed decides how many there are, and how tight.
@@ -41,48 +41,35 @@ pub fn with_limits_around(take request: Request, counts: [List<Int>], seed: Int)
   request
 }
 
-fn with_hidden_table(
-  seed: Int,
-  most_lines: Int,
-  most_weight: Int,
-  most_count: Int,
-) -> (Request, List<List<Int>>) {
+fn random_table(seed: Int, most_lines: Int, most_weight: Int, most_count: Int) -> HiddenTable {
   var rng = random.new(seed)
-  var row_totals = List.filled(rng.between(1, most_lines), 0)
-  var column_totals = List.filled(rng.between(1, most_lines), 0)
-  var weights = List.filled(row_totals.size, List.filled(column_totals.size, 0))
-  var counts = copy weights
-  for row in 0..row_totals.size {
-    for column in 0..column_totals.size {
+  (row_count, column_count) = (rng.between(1, most_lines), rng.between(1, most_lines))
+  var table = HiddenTable(row_count, column_count)
+  for row in 0..row_count {
+    for column in 0..column_count {
       if rng.below(4) == 0 { continue }
 
-      weights[row][column] = rng.between(1, most_weight)
+      weight = rng.between(1, most_weight)
       count = if rng.below(4) == 0 { 0 } else { rng.between(0, most_count) }
-      counts[row][column] = count
-      row_totals[row] += count
-      column_totals[column] += count
+      table.fill(row, column, weight, count)
     }
   }
 
-  (Request { weights, row_totals, column_totals }, counts)
+  table
 }
 
 // Returns a possible request in which each row only has weight in two neighboring columns, and
 // whose totals are of every size from 0 up. Many of its cells have to stay empty.
 pub fn lopsided_ring(seed: Int, size: Size, most_weight: Int) -> Request {
-  var rng = random.new(seed)
-  var weights = List.filled(size, List.filled(size, 0))
-  var row_totals = List.filled(size, 0), column_totals = List.filled(size, 0)
+  var rng = random.new(seed), table = HiddenTable(size, size)
   for row in 0..size {
     for column in [row, (row + 1) % size] {
       count = if rng.below(4) == 0 { 0 } else { rng.between(0, 1 << rng.below(62)) }
-      row_totals[row] += count
-      column_totals[column] += count
-      weights[row][column] = rng.between(1, most_weight)
+      table.fill(row, column, rng.between(1, most_weight), count)
     }
   }
 
-  Request { weights, row_totals, column_totals }
+  table.request
 }
 
 pub fn is_consistent(table: Draft) -> Bool {

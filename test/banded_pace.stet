@@ -4,6 +4,7 @@
 
 import apportion { Request }
 import random
+import ./support/hidden_table { HiddenTable }
 import ./support/timing
 
 const most_times_slower = 6
@@ -12,20 +13,13 @@ const most_count = 100_000_000
 
 type Cells = free | empty | light | fixed | nearly_fixed | with_minimum | with_maximum
 
-// The totals come from a hidden table, which keeps the limits.
 fn request(below: Cells, above: Cells, edit rng: random.Rng) -> Request {
   var rows = List.filled_by(size, line => line), columns = copy rows
   rng.shuffle(edit rows)
   rng.shuffle(edit columns)
   (lowest, highest) = (-rng.below(3), rng.between(1, 2))
 
-  zeros = List.filled(size, 0)
-  var wanted = Request {
-    weights: List.filled(size, zeros),
-    row_totals: zeros,
-    column_totals: zeros,
-  }
-
+  var table = HiddenTable(size, size)
   for down, row in rows {
     for across, column in columns {
       offset = across - down
@@ -33,22 +27,20 @@ fn request(below: Cells, above: Cells, edit rng: random.Rng) -> Request {
       if kind is :empty { continue }
 
       count = rng.between(1, if kind is :light { 100 } else { most_count })
-      wanted.weights[row][column] = rng.between(count, 2 * count)
-      wanted.row_totals[row] += count
-      wanted.column_totals[column] += count
+      table.fill(row, column, rng.between(count, 2 * count), count)
 
       slack = if kind is :nearly_fixed { rng.below(2) } else { 0 }
       if kind is :fixed | :nearly_fixed | :with_minimum {
-        wanted.minimums[(row, column)] = count - slack
+        table.request.minimums[(row, column)] = count - slack
       }
 
       if kind is :fixed | :nearly_fixed | :with_maximum {
-        wanted.maximums[(row, column)] = count + slack
+        table.request.maximums[(row, column)] = count + slack
       }
     }
   }
 
-  wanted
+  table.request
 }
 
 fn main() -> u8 {

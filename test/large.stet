@@ -2,6 +2,7 @@
 
 import apportion { Request }
 import random
+import ./support/hidden_table { HiddenTable }
 import ./support/timing
 
 type Pattern = varied | equal | nearly_equal | banded | triangular | lopsided
@@ -17,24 +18,24 @@ fn weight(pattern: Pattern, row: Int, column: Int, edit rng: random.Rng) -> Int 
   }
 }
 
-// The totals come from a hidden table, so the request is possible. A triangle's only use its
-// diagonal, which forces every other cell to 0. A lopsided table's counts are of every size.
+// A triangle's totals only use its diagonal, which forces every other cell to 0. A lopsided table's
+// counts are of every size.
+fn count(pattern: Pattern, row: Int, column: Int, most_count: Int, edit rng: random.Rng) -> Int {
+  if pattern is :triangular and row != column { return 0 }
+  rng.between(0, if pattern is :lopsided { most_count >> rng.below(63) } else { most_count })
+}
+
 fn request(pattern: Pattern, rows: Size, columns: Size, most_count: Int) -> Request {
-  var rng = random.new(7), weights = List.filled(rows, List.filled(columns, 0))
-  var row_totals = List.filled(rows, 0), column_totals = List.filled(columns, 0)
+  var rng = random.new(7), table = HiddenTable(rows, columns)
   for row in 0..rows {
     for column in 0..columns {
-      weights[row][column] = weight(pattern, row, column, edit rng)
-      if weights[row][column] == 0 or (pattern is :triangular and row != column) { continue }
-
-      count =
-        rng.between(0, if pattern is :lopsided { most_count >> rng.below(63) } else { most_count })
-      row_totals[row] += count
-      column_totals[column] += count
+      drawn = weight(pattern, row, column, edit rng)
+      if drawn == 0 { continue }
+      table.fill(row, column, drawn, count(pattern, row, column, most_count, edit rng))
     }
   }
 
-  Request { weights, row_totals, column_totals }
+  table.request
 }
 
 fn run(pattern: Pattern, rows: Size, columns: Size, most_count: Int, digits: Int? = none) {

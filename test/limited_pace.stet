@@ -2,6 +2,7 @@
 
 import apportion { Request }
 import random
+import ./support/hidden_table { HiddenTable }
 import ./support/timing
 
 // The slowest of these take about 2.5 times as long.
@@ -24,24 +25,19 @@ fn limits(style: Style, count: Int, most_count: Int, edit rng: random.Rng) -> (I
 
 pub fn request(style: Style, rows: Size, columns: Size, most_count: Int) -> Request {
   var rng = random.new(7), limits_rng = random.new(8)  // Every style has the same table.
-  var wanted = Request {
-    weights: List.filled_by(rows, _ => List.filled_by(columns, _ => rng.between(1, 1_000_000))),
-    row_totals: List.filled(rows, 0),
-    column_totals: List.filled(columns, 0),
-  }
-
+  weights = List.filled_by(rows, _ => List.filled_by(columns, _ => rng.between(1, 1_000_000)))
+  var table = HiddenTable(rows, columns)
   for row in 0..rows {
     for column in 0..columns {
       count = rng.between(1, most_count)
-      wanted.row_totals[row] += count
-      wanted.column_totals[column] += count
+      table.fill(row, column, weights[row][column], count)
       (minimum, maximum) = limits(style, count, most_count, edit limits_rng)
-      wanted.minimums[(row, column)] = minimum
-      wanted.maximums[(row, column)] = maximum
+      table.request.minimums[(row, column)] = minimum
+      table.request.maximums[(row, column)] = maximum
     }
   }
 
-  wanted
+  table.request
 }
 
 fn main() -> u8 {

@@ -4,6 +4,7 @@
 
 import apportion { Request }
 import random
+import ./support/hidden_table { HiddenTable }
 import ./support/timing
 
 // The slowest of these take about 5 times as long as an ordinary table.
@@ -40,40 +41,32 @@ type Units = everywhere | in_own_column
 data Kind { layout: Layout, weights: Weights, units: Units }
 
 fn request(kind: Kind, row_count: Size, column_count: Size) -> Request {
-  var rng = random.new(7), weights = List.filled(row_count, List.filled(column_count, 0))
-  var row_totals = List.filled(row_count, 0), column_totals = List.filled(column_count, 0)
+  var rng = random.new(7), table = HiddenTable(row_count, column_count)
   for row in 0..row_count {
     own = row % column_count
     for column in 0..column_count {
-      weights[row][column] = weight(kind.weights, is_in_layout(kind.layout, own, column), edit rng)
-      if weights[row][column] == 0 or (kind.units is :in_own_column and column != own) { continue }
-
-      count = rng.between(0, 1_000_000)
-      row_totals[row] += count
-      column_totals[column] += count
+      drawn = weight(kind.weights, is_in_layout(kind.layout, own, column), edit rng)
+      has_units = drawn > 0 and (kind.units is :everywhere or column == own)
+      table.fill(row, column, drawn, if has_units { rng.between(0, 1_000_000) } else { 0 })
     }
   }
 
-  Request { weights, row_totals, column_totals }
+  table.request
 }
 
 // Returns a table in which any two rows nearly tie, more closely as `bits` grows. If the counts are
 // as large as the weights, the races are closer still.
 fn near_ties(bits: Size, has_large_counts: Bool, row_count: Size, column_count: Size) -> Request {
-  var weights = List.filled(row_count, List.filled(column_count, 0))
-  var row_totals = List.filled(row_count, 0), column_totals = List.filled(column_count, 0)
+  var table = HiddenTable(row_count, column_count)
   for row in 0..row_count {
     for column in 0..column_count {
       half = (1 << bits) + row + column
-      weights[row][column] = 2 * half + 3
-
       count = (if has_large_counts { half } else { 0 }) + Int(column == row % column_count)
-      row_totals[row] += count
-      column_totals[column] += count
+      table.fill(row, column, 2 * half + 3, count)
     }
   }
 
-  Request { weights, row_totals, column_totals }
+  table.request
 }
 
 pub fn slow_tables(row_count: Size, column_count: Size, layouts: [Layout]) -> Int {

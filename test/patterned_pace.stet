@@ -2,6 +2,7 @@
 // the ordinary table that's drawn from the same numbers.
 
 import apportion { Request }
+import ./support/hidden_table { HiddenTable }
 import ./support/timing
 
 // The slowest of these take about 2.5 times as long.
@@ -10,14 +11,7 @@ pub const most_times_slower = 6
 pub type Pattern = ordinary | heavy_band | halving | fixed_outside_band | opposed_limits
 
 pub fn request(pattern: Pattern, size: Size, most_count: Int) -> Request {
-  zeros = List.filled(size, 0)
-  var wanted = Request {
-    weights: List.filled(size, zeros),
-    row_totals: zeros,
-    column_totals: zeros,
-  }
-
-  var state = 1
+  var table = HiddenTable(size, size), state = 1
   for row in 0..size {
     for column in 0..size {
       (value, amount) = (draw(edit state, 1_000_000), draw(edit state, most_count))
@@ -29,18 +23,16 @@ pub fn request(pattern: Pattern, size: Size, most_count: Int) -> Request {
         :ordinary | :fixed_outside_band | :opposed_limits => (value, amount)
       }
 
-      wanted.weights[row][column] = weight
-      wanted.row_totals[row] += count
-      wanted.column_totals[column] += count
+      table.fill(row, column, weight, count)
 
       is_fixed = pattern is :fixed_outside_band and distance > 1
       is_opposed = pattern is :opposed_limits
-      if is_fixed or (is_opposed and column < row) { wanted.minimums[(row, column)] = count }
-      if is_fixed or (is_opposed and column > row) { wanted.maximums[(row, column)] = count }
+      if is_fixed or (is_opposed and column < row) { table.request.minimums[(row, column)] = count }
+      if is_fixed or (is_opposed and column > row) { table.request.maximums[(row, column)] = count }
     }
   }
 
-  wanted
+  table.request
 }
 
 fn draw(edit state: Int, most: Int) -> Int {

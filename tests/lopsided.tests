@@ -4,6 +4,7 @@
 import apportion { Request }
 import random
 import ../solver/samples { with_limits_around }
+import ../test/support/hidden_table { HiddenTable }
 
 type Shape = full | sparse | ring | triangle | staircase
 
@@ -54,29 +55,28 @@ fn possible_request(
   has_limits: Bool = false,
 ) -> Request {
   var rng = random.new(seed)
-  var row_totals = List.filled(rng.between(1, 24), 0)
-  var column_totals = List.filled(rng.between(1, 24), 0)
-  var weights = List.filled(row_totals.size, List.filled(column_totals.size, 0))
-  var counts = copy weights
+  (row_count, column_count) = (rng.between(1, 24), rng.between(1, 24))
+  var table = HiddenTable(row_count, column_count)
   empty_eighths = rng.below(8)
-  for row in 0..row_totals.size {
-    for column in 0..column_totals.size {
-      if not has_weight(shape, row, column, column_totals.size, edit rng) { continue }
+  for row in 0..row_count {
+    for column in 0..column_count {
+      if not has_weight(shape, row, column, column_count, edit rng) { continue }
 
-      weights[row][column] = draw(weighing, edit rng)
-      is_forced_empty = shape is :staircase and column != row % column_totals.size
-      if is_forced_empty or rng.below(8) < empty_eighths { continue }
-
-      room = Int.max_value() - max(row_totals[row], column_totals[column])
-      count = min(draw(counting, edit rng), room)
-      counts[row][column] = count
-      row_totals[row] += count
-      column_totals[column] += count
+      weight = draw(weighing, edit rng)
+      is_forced_empty = shape is :staircase and column != row % column_count
+      is_empty = is_forced_empty or rng.below(8) < empty_eighths
+      fuller_total = max(table.request.row_totals[row], table.request.column_totals[column])
+      room = Int.max_value() - fuller_total
+      table.fill(
+        row,
+        column,
+        weight,
+        if is_empty { 0 } else { min(draw(counting, edit rng), room) },
+      )
     }
   }
 
-  request = Request { weights, row_totals, column_totals }
-  if has_limits { with_limits_around(request, counts, seed) } else { request }
+  if has_limits { with_limits_around(table.request, table.counts, seed) } else { table.request }
 }
 
 test "every shape gets an answer, with every kind of weight and total" {
