@@ -153,7 +153,7 @@ Weights or limits that follow the diagonal take up to about 4 times as long as a
 
 Asking for digits added up to about a fifth to the time, on tables of up to a million cells.
 
-**Two kinds of large square table can take more than 6 times as long as an ordinary one.** One is full of near ties. slow/limits.stet times those, beside tables of forced zeros:
+**Two kinds of large square table can take more than 6 times as long as an ordinary one.** One is full of near ties. slow/near_tie_times.stet times those, and slow/staircase_times.stet times tables of forced zeros:
 
 | Table | Totals force many weighted cells to 0 | Every two rows nearly tie |
 |-|-|-|
@@ -195,7 +195,7 @@ A valid answer is one that follows the first three rules below. The proofs cover
 
 **Only tested.**
 - Every request that's neither malformed nor impossible gets an answer: the search ends, and passes its checks without a panic. This is tried on generated tables of many shapes, up to 24 by 24 with numbers up to the largest Int, with and without limits. Without them it's also tried on sparse ones up to 200 by 200, and on one of a million cells. With them, tables of that size are in slow/limited_times.stet.
-- Long, thin tables of many kinds, with forced zeros or near ties, take at most 20 times as long as an ordinary table of their size (test/pace.stet and slow/long_pace.stet).
+- Long, thin tables of many kinds, with forced zeros or near ties, take at most 20 times as long as an ordinary table of their size (test/thin_pace.stet and slow/long_pace.stet).
 - With limits on every cell, ordinary tables of 200 by 200 and 10,000 by 3, with counts up to 1,000, take at most 6 times as long as without (test/limited_pace.stet).
 - The four patterns that follow the diagonal take at most 6 times as long as an ordinary table, at 300 by 300 (test/patterned_pace.stet) and at 500 and 1,000 (slow/patterned_times.stet). So do shuffled bands of 200 by 200, whose other cells are empty, light, fixed or limited (test/banded_pace.stet).
 - A refusal names all the separate shortages on one side, in the fewest rows and columns that show them all. Requests up to 7 by 7, or 5 by 5 with limits, are compared with a search of every set of lines.

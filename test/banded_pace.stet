@@ -13,7 +13,7 @@ const most_count = 100_000_000
 
 type Cells = free | empty | light | fixed | nearly_fixed | with_minimum | with_maximum
 
-fn request(below: Cells, above: Cells, edit rng: random.Rng) -> Request {
+fn shuffled_band(below: Cells, above: Cells, edit rng: random.Rng) -> Request {
   var rows = List.filled_by(size, line => line), columns = copy rows
   rng.shuffle(edit rows)
   rng.shuffle(edit columns)
@@ -45,10 +45,10 @@ fn request(below: Cells, above: Cells, edit rng: random.Rng) -> Request {
 
 fn main() -> u8 {
   var rng = random.new(7), slow_count = 0
-  usual = timing.time_to_solve(request(:free, :free, edit rng))
+  usual = timing.time_to_solve(shuffled_band(:free, :free, edit rng))
   for at, below in Cells.all[1..] {
     for above in Cells.all[1 + at..] {
-      wanted = request(below, above, edit rng)
+      wanted = shuffled_band(below, above, edit rng)
       slow_count += timing.count_slow("{below} and {above}", wanted, usual * most_times_slower)
     }
   }

@@ -1,7 +1,7 @@
 // Asking for digits should add little to the time, however many are asked for.
 
 import apportion { Request }
-import ./limited_pace { request }
+import ./support/limited { limited_table, unlimited_table }
 import ./support/timing
 
 // These take up to about 1.2 times as long. The rest allows for a busy machine, and for the table
@@ -10,10 +10,7 @@ const most_times_slower = 3
 
 fn main() -> u8 {
   var slow_count = 0
-  for plain in [
-    request(:narrow, 200, 200, 1000),
-    request(:loose, 10_000, 3, 1000).without_limits(),
-  ] {
+  for plain in [limited_table(:narrow, 200, 200, 1000), unlimited_table(10_000, 3, 1000)] {
     usual = timing.time_to_solve(plain)
     for digits in [1, 4, 7, Int.max_value()] {
       wanted = Request { ..plain, divisor_digits: digits }

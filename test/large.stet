@@ -25,7 +25,7 @@ fn count(pattern: Pattern, row: Int, column: Int, most_count: Int, edit rng: ran
   rng.between(0, if pattern is :lopsided { most_count >> rng.below(63) } else { most_count })
 }
 
-fn request(pattern: Pattern, rows: Size, columns: Size, most_count: Int) -> Request {
+fn large_table(pattern: Pattern, rows: Size, columns: Size, most_count: Int) -> Request {
   var rng = random.new(7), table = HiddenTable(rows, columns)
   for row in 0..rows {
     for column in 0..columns {
@@ -39,7 +39,7 @@ fn request(pattern: Pattern, rows: Size, columns: Size, most_count: Int) -> Requ
 }
 
 fn run(pattern: Pattern, rows: Size, columns: Size, most_count: Int, digits: Int? = none) {
-  wanted = Request { ..request(pattern, rows, columns, most_count), divisor_digits: digits }
+  wanted = Request { ..large_table(pattern, rows, columns, most_count), divisor_digits: digits }
   timing.print_time("{pattern}", wanted)
 }
 

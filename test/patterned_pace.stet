@@ -1,48 +1,13 @@
 // Square tables whose weights or limits follow the diagonal should take only a few times as long as
 // the ordinary table that's drawn from the same numbers.
 
-import apportion { Request }
-import ./support/hidden_table { HiddenTable }
+import apportion
+import ./support/patterned { Pattern, most_times_slower, patterned_table }
 import ./support/timing
-
-// The slowest of these take about 2.5 times as long.
-pub const most_times_slower = 6
-
-pub type Pattern = ordinary | heavy_band | halving | fixed_outside_band | opposed_limits
-
-pub fn request(pattern: Pattern, size: Size, most_count: Int) -> Request {
-  var table = HiddenTable(size, size), state = 1
-  for row in 0..size {
-    for column in 0..size {
-      (value, amount) = (draw(edit state, 1_000_000), draw(edit state, most_count))
-      (distance, percent, light) = ((row - column).abs(), 95 + value % 11, 1 + value % 100)
-      halved = max(amount >> min(distance, 62), 1)
-      (weight, count) = match pattern {
-        :heavy_band => if distance <= 1 { (amount, amount * percent / 100) } else { (light, light) }
-        :halving => (halved, halved * percent / 100)
-        :ordinary | :fixed_outside_band | :opposed_limits => (value, amount)
-      }
-
-      table.fill(row, column, weight, count)
-
-      is_fixed = pattern is :fixed_outside_band and distance > 1
-      is_opposed = pattern is :opposed_limits
-      if is_fixed or (is_opposed and column < row) { table.request.minimums[(row, column)] = count }
-      if is_fixed or (is_opposed and column > row) { table.request.maximums[(row, column)] = count }
-    }
-  }
-
-  table.request
-}
-
-fn draw(edit state: Int, most: Int) -> Int {
-  state = state * 48_271 % 2_147_483_647
-  1 + state % most
-}
 
 // Checks how the first row's counts begin, and how the last row's end.
 fn check_counts(pattern: Pattern, first: [Int], last: [Int]) {
-  found = apportion.solve(request(pattern, 200, 1_000_000_000))
+  found = apportion.solve(patterned_table(pattern, 200, 1_000_000_000))
   is_right = found.counts[0].first_items(4) == first and found.counts[199].last_items(3) == last
   if not is_right or found.has_ties() { panic("a patterned table has the wrong counts") }
 }
@@ -62,10 +27,10 @@ fn main() -> u8 {
 
   var slow_count = 0
   for most_count in [1000, 1_000_000_000] {
-    usual = timing.time_to_solve(request(:ordinary, 300, most_count))
+    usual = timing.time_to_solve(patterned_table(:ordinary, 300, most_count))
     for pattern in Pattern.all[1..] {
       name = "{pattern}, with counts up to {most_count}"
-      wanted = request(pattern, 300, most_count)
+      wanted = patterned_table(pattern, 300, most_count)
       slow_count += timing.count_slow(name, wanted, usual * most_times_slower)
     }
   }

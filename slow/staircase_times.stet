@@ -1,5 +1,5 @@
-// Times the slow cases that README.md gives, which takes about six minutes. Build it with
-// `stet build slow/limits.stet -o tmp/limits`, since `stet run` doesn't optimize.
+// Times tables whose totals force many weighted cells to 0, which takes about a minute. Build it
+// with `stet build slow/staircase_times.stet -o tmp/staircase_times`.
 
 import apportion { Request }
 import random
@@ -22,18 +22,6 @@ fn staircase(rows: Size, columns: Size, most_total: Int) -> Request {
   table.request
 }
 
-// Each weight is about 2^bits, and grows a little along its row and its column, so that any two
-// rows nearly tie. The counts are either 0 and 1, or about as large as the weights.
-fn near_ties(size: Size, bits: Size, has_large_counts: Bool) -> Request {
-  halves = List.filled_by(size, row => List.filled_by(size, column => (1 << bits) + row + column))
-  totals = halves.map(row => if has_large_counts { row.sum() + 1 } else { 1 })
-  Request {
-    weights: halves.map(row => row.map(half => 2 * half + 3)),
-    row_totals: totals,
-    column_totals: totals,
-  }
-}
-
 fn run_staircase(rows: Size, columns: Size, most_total: Int) {
   name = "with row totals up to {most_total}"
   timing.print_time(name, staircase(rows, columns, most_total))
@@ -49,8 +37,4 @@ fn main() {
   run_staircase(2500, 20, 1_000_000)
   run_staircase(300, 300, 1_000_000)
   run_staircase(1000, 1000, 1_000_000)
-  for size in [300, 1000] {
-    timing.print_time("near ties, with totals of 1", near_ties(size, 29, false))
-    timing.print_time("near ties, with large totals", near_ties(size, 52, true))
-  }
 }

@@ -1,11 +1,10 @@
-// No table should take far longer than an ordinary one of its size. This tries every mix of the
-// layouts and numbers below on long, thin tables, where work that grows with the square of the
-// number of lines stands out. The limit is on CPU time, and follows the machine's speed.
+// Long, thin tables, in which work that grows with the square of the number of lines stands out.
 
 import apportion { Request }
 import random
-import ./support/hidden_table { HiddenTable }
-import ./support/timing
+import ./hidden_table { HiddenTable }
+import ./near_ties { nearly_tied_table }
+import ./timing
 
 // The slowest of these take about 5 times as long as an ordinary table.
 const most_times_slower = 20
@@ -40,7 +39,7 @@ type Units = everywhere | in_own_column
 
 data Kind { layout: Layout, weights: Weights, units: Units }
 
-fn request(kind: Kind, row_count: Size, column_count: Size) -> Request {
+fn thin_table(kind: Kind, row_count: Size, column_count: Size) -> Request {
   var rng = random.new(7), table = HiddenTable(row_count, column_count)
   for row in 0..row_count {
     own = row % column_count
@@ -54,36 +53,23 @@ fn request(kind: Kind, row_count: Size, column_count: Size) -> Request {
   table.request
 }
 
-// Returns a table in which any two rows nearly tie, more closely as `bits` grows. If the counts are
-// as large as the weights, the races are closer still.
-fn near_ties(bits: Size, has_large_counts: Bool, row_count: Size, column_count: Size) -> Request {
-  var table = HiddenTable(row_count, column_count)
-  for row in 0..row_count {
-    for column in 0..column_count {
-      half = (1 << bits) + row + column
-      count = (if has_large_counts { half } else { 0 }) + Int(column == row % column_count)
-      table.fill(row, column, 2 * half + 3, count)
-    }
-  }
-
-  table.request
-}
-
-pub fn slow_tables(row_count: Size, column_count: Size, layouts: [Layout]) -> Int {
+// Tries every kind of table in these layouts, and some near ties. Returns how many took far longer
+// than an ordinary table of the same size.
+pub fn count_slow_tables(row_count: Size, column_count: Size, layouts: [Layout]) -> Int {
   ordinary = Kind { layout: :full, weights: :ordinary, units: :everywhere }
-  limit = timing.time_to_solve(request(ordinary, row_count, column_count)) * most_times_slower
+  limit = timing.time_to_solve(thin_table(ordinary, row_count, column_count)) * most_times_slower
   var count = 0
   for layout in layouts {
     for weights in Weights.all {
       for units in Units.all {
         kind = Kind { layout, weights, units }
-        count += timing.count_slow("{kind}", request(kind, row_count, column_count), limit)
+        count += timing.count_slow("{kind}", thin_table(kind, row_count, column_count), limit)
       }
     }
   }
 
   for (bits, has_large_counts) in [(30, false), (46, false), (61, false), (30, true), (48, true)] {
-    tall = near_ties(bits, has_large_counts, row_count, column_count)
+    tall = nearly_tied_table(bits, has_large_counts, row_count, column_count)
     count += timing.count_slow(
       "near ties of {bits} bits, large counts {has_large_counts}",
       tall,
@@ -92,8 +78,4 @@ pub fn slow_tables(row_count: Size, column_count: Size, layouts: [Layout]) -> In
   }
 
   count
-}
-
-fn main() -> u8 {
-  if slow_tables(4000, 4, Layout.all) == 0 { 0 } else { 1 }
 }
