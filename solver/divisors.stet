@@ -97,9 +97,7 @@ fn loosen_chains(edit table: Draft) {
     }
   }
 
-  for line, ring in rings.labels {
-    table.lines[line].log_divisor += share * heights[ring] * table.step_after(line, :rows).change
-  }
+  for line, ring in rings.labels { table.raise_level(line, share * heights[ring]) }
 }
 
 // This allows for the rounding errors along a chain of any likely length. A wrong call here can
@@ -114,9 +112,7 @@ fn bring_columns_near_one(edit table: Draft) {
     columns = part.filter(line => table.side_of(line) is :columns)
     logs = columns.map(line => table.lines[line].log_divisor).sorted()
     median = logs.get(logs.size / 2) else continue
-    for line in part {
-      table.lines[line].log_divisor += median * table.step_after(line, :rows).change
-    }
+    for line in part { table.raise_level(line, median) }
   }
 }
 

@@ -4,6 +4,10 @@
 // Rows and columns are both called lines, and are numbered together, with the rows first. A cell is
 // left out if its weight or either of its totals is zero, so it gets nothing and moves no divisor.
 //
+// A line's level is the logarithm of its divisor for a row, and the negative of that for a column.
+// A cell's quotient depends only on the gap between its two levels, so lines that are raised
+// together keep the quotients that they share.
+//
 // Large totals can't be dealt out one at a time. So a draft starts with a unit that stands for
 // 2^coarseness real ones, and rounds the totals down to match. It's then refined, a bit at a time.
 // Minimums are rounded down and maximums up, so that a coarse draft has all the room of a real one.
@@ -261,7 +265,7 @@ pub inline fn Draft.estimated_change(self, index: Int, growth: i128) -> Int {
 pub fn Draft.close_gaps(edit self) {
   if @lines.all(line => line.log_divisor.abs() <= widest_gap) { return }
 
-  levels = List.filled_by(@lines.size, line => @sign_of(line) * @lines[line].log_divisor)
+  levels = List.filled_by(@lines.size, line => @level_of(line))
   order = List.filled_by(levels.size, line => line).sorted_by(line => levels[line])
   var level: i128 = 0
   for at, line in order {
@@ -269,14 +273,19 @@ pub fn Draft.close_gaps(edit self) {
       level += min(levels[line] - levels[order[at - 1]], widest_gap)
     }
 
-    @lines[line].log_divisor = @sign_of(line) * level
+    @raise_level(line, level - levels[line])
   }
 }
 
-// A line's level is the logarithm of its divisor, times this. A cell's quotient then depends only
-// on the gap between its row's level and its column's.
-fn Draft.sign_of(self, line: Int) -> Int {
-  if line < @row_count { 1 } else { -1 }
+// Multiplies a row's divisor, or divides a column's, by the factor whose logarithm is `distance`.
+pub fn Draft.raise_level(edit self, line: Int, distance: i128) {
+  @lines[line].log_divisor += sign_of(@side_of(line)) * distance
+}
+
+fn Draft.level_of(self, line: Int) -> i128 { sign_of(@side_of(line)) * @lines[line].log_divisor }
+
+pub fn sign_of(side: Side) -> Int {
+  if side is :rows { 1 } else { -1 }
 }
 
 pub fn Draft.side_of(self, line: Int) -> Side {

@@ -33,7 +33,7 @@ pub fn settle(edit table: Draft) {
 // Returns a count for each cell, in real units, that keeps the totals and the limits.
 fn any_possible_counts(table: Draft) -> List<Int> {
   var supplies = List.filled_by(table.lines.size, line => {
-    i128(table.lines[line].total * table.step_after(line, :rows).change)
+    i128(table.lines[line].total * draft.sign_of(table.side_of(line)))
   })
 
   var routes = List<Route>()
@@ -78,7 +78,5 @@ fn move_clear(edit table: Draft, groups: Components, group: Int) {
     }
   }
 
-  for line in groups.members(group) {
-    table.lines[line].log_divisor += distance * table.step_after(line, :rows).change
-  }
+  for line in groups.members(group) { table.raise_level(line, distance) }
 }

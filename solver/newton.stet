@@ -31,9 +31,7 @@ pub fn scale(edit table: Draft) -> Bool {
   stride_count = max(voltages.map(voltage => voltage.abs()).max() else 0.0, strides_per_move)
   strides = voltages.map(voltage => logarithm.from_natural(voltage / stride_count))
   taken = strides_to_take(table, supplies, strides)
-  for line, stride in strides {
-    table.lines[line].log_divisor -= taken * stride * table.step_after(line, :rows).change
-  }
+  for line, stride in strides { table.raise_level(line, -taken * stride) }
 
   table.round_every_cell()
   table.close_gaps()

@@ -98,9 +98,7 @@ fn scale_cluster(edit table: Draft, found: Components, cluster: Int) {
 
   // The cells can run out first, since totals that were rounded down may be impossible.
   distance = take_nearest(edit table, candidates, supply.abs())
-  for line in found.members(cluster) {
-    table.lines[line].log_divisor -= distance * table.step_after(line, side).change
-  }
+  for line in found.members(cluster) { table.raise_level(line, -distance * draft.sign_of(side)) }
 }
 
 type Candidate { room: i128, cell: Int, step: Step }

@@ -116,7 +116,7 @@ fn open_chains(edit table: Draft, side: Side, scope: Scope = Scope {}) -> i128 {
 
   for index, line in search.lines {
     lead = farthest - (line.distance else continue)
-    table.lines[index].log_divisor -= lead * table.step_after(index, side).change
+    table.raise_level(index, -lead * draft.sign_of(side))
   }
 
   farthest
