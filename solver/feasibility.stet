@@ -2,8 +2,8 @@
 // weight.
 
 import ../model/bottleneck { Bottleneck }
-import ../model/request { Limits, Request, Side }
-import ./flow { Route }
+import ../model/request { Request, Side }
+import ./transport { Transport }
 
 // Returns what makes a request impossible, or none if it's possible.
 pub fn find_bottleneck(request: Request) -> Bottleneck? {
@@ -20,28 +20,20 @@ pub fn find_bottleneck(request: Request) -> Bottleneck? {
 fn line_count(bottleneck: Bottleneck) -> Int { bottleneck.rows.size + bottleneck.columns.size }
 
 // Sends the totals of one side through the cells to the other, and sees where any are left over.
-// Each cell gets its minimum first, which can leave a line with too much.
 fn find_short_lines(request: Request, side: Side) -> Bottleneck? {
   proved require request.is_well_formed()
 
   row_count = request.row_totals.size
-  sign = if side is :rows { 1 } else { -1 }
-  var supplies = request.row_totals.map(total => i128(sign * total))
-    + request.column_totals.map(total => i128(-sign * total))
-  var routes = List<Route>()
+  var network = Transport(side, request.row_totals, request.column_totals)
   for row, weights in request.weights {
     for column, weight in weights {
-      if weight == 0 { continue }
-
-      (from, to) = if side is :rows { (row, row_count + column) } else { (row_count + column, row) }
-      Limits { minimum, maximum } = request.limits_at(row, column)
-      supplies[from] -= minimum
-      supplies[to] += minimum
-      routes.push(Route { from, to, capacity: (maximum else Int.max_value()) - minimum })
+      if weight > 0 {
+        network.add_cell(row, row_count + column, request.limits_at(row, column))
+      }
     }
   }
 
-  is_reached = flow.send(supplies, routes).is_reached
+  is_reached = network.send().is_reached
   if not is_reached.has(true) { return none }
 
   bottleneck = Bottleneck.of(request, side, is_reached[..row_count], is_reached[row_count..])

@@ -7,10 +7,10 @@
 import graph { Components, Graph }
 import ../model/request { Limits }
 import ./draft { Draft }
-import ./flow { Route }
 import ./logarithm
 import ./newton
 import ./transfer
+import ./transport { Transport }
 
 // Does what `transfer.settle` does, for a new draft.
 pub fn settle(edit table: Draft) {
@@ -32,20 +32,11 @@ pub fn settle(edit table: Draft) {
 
 // Returns a count for each cell, in real units, that keeps the totals and the limits.
 fn any_possible_counts(table: Draft) -> List<Int> {
-  var supplies = List.filled_by(table.lines.size, line => {
-    i128(table.lines[line].total * draft.sign_of(table.side_of(line)))
-  })
+  totals = table.lines.map(line => line.total)
+  var network = Transport(:rows, totals[..table.row_count], totals[table.row_count..])
+  for index, cell in table.cells { network.add_cell(cell.row, cell.column, table.limits[index]) }
 
-  var routes = List<Route>()
-  for index, cell in table.cells {
-    Limits { minimum, maximum } = table.limits[index]
-    supplies[cell.row] -= minimum
-    supplies[cell.column] += minimum
-    capacity = (maximum else Int.max_value()) - minimum
-    routes.push(Route { from: cell.row, to: cell.column, capacity })
-  }
-
-  amounts = flow.send(supplies, routes).amounts
+  amounts = network.send().amounts
   List.filled_by(amounts.size, index => table.limits[index].minimum + amounts[index])
 }
 
