@@ -8,14 +8,11 @@ import ./model/bottleneck
 import ./model/fraction
 import ./model/request
 import ./model/ties
-import ./solver/divisors
-import ./solver/draft { Draft }
 import ./solver/feasibility
-import ./solver/forced
 import ./solver/rounding
+import ./solver/search
 
 pub type Limits = request.Limits
-
 pub type Request = request.Request
 pub type Answer = answer.Answer
 pub type Tie = answer.Tie
@@ -85,17 +82,15 @@ fn solve_unrounded(wanted: Request) -> Answer fails Problem {
 
   // A search with limits may leave a quotient past one that the table would have kept anyway, so
   // the search without them goes first.
-  free = search(wanted.without_limits())
+  free = checked_search(wanted.without_limits())
   if not wanted.has_limits() or (not free.has_ties() and free.is_valid_for(wanted)) { return free }
-  search(wanted)
+  checked_search(wanted)
 }
 
-fn search(possible: Request) -> Answer {
+fn checked_search(possible: Request) -> Answer {
   claim answer.is_valid(possible, result) and ties.are_real(possible, result)
 
-  var table = Draft(possible)
-  forced.settle(edit table)
-  found = divisors.choose(table, possible.weights).answer()
+  found = search.find_answer(possible)
   if not found.is_valid_for(possible) { panic("the search found an answer that breaks the rules") }
   if not ties.are_on_rings(possible, found) { panic("the search marked a cell that can't change") }
   found

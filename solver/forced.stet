@@ -8,14 +8,13 @@ import graph { Components, Graph }
 import ../model/request { Limits }
 import ./draft { Draft }
 import ./logarithm
-import ./newton
-import ./transfer
 import ./transport { Transport }
 
-// Does what `transfer.settle` does, for a new draft.
-pub fn settle(edit table: Draft) {
-  if table.limits.is_empty() or not newton.suits(table) { return transfer.settle(edit table) }
+// What it takes to undo `set_aside`.
+pub type SetAside { groups: Components, limits: List<Limits> }
 
+// Fixes each forced cell at its count.
+pub fn set_aside(edit table: Draft) -> SetAside {
   limits = copy table.limits
   counts = any_possible_counts(table)
   groups = groups_of(table, counts)
@@ -25,9 +24,13 @@ pub fn settle(edit table: Draft) {
     if is_forced { Limits { minimum: count, maximum: count } } else { limits[index] }
   }))
 
-  transfer.settle(edit table)
-  table.set_limits(limits)
-  for group in 0..groups.count { move_clear(edit table, groups, group) }
+  SetAside { groups, limits }
+}
+
+// Gives a settled draft its own limits again, and moves the groups apart so that no count changes.
+pub fn SetAside.put_back(self, edit table: Draft) {
+  table.set_limits(@limits)
+  for group in 0..@groups.count { move_clear(edit table, @groups, group) }
 }
 
 // Returns a count for each cell, in real units, that keeps the totals and the limits.

@@ -1,6 +1,8 @@
 import random
 import ../model/request { Request }
 import ./samples { counts_of, is_consistent }
+import ./search
+import ./transfer
 
 test "setting forced cells aside changes no count, and leaves every cell rounded" (seed: Int) {
   // Blocks on the diagonal are free. The cells below them have minimums, and those above maximums.
@@ -21,8 +23,8 @@ test "setting forced cells aside changes no count, and leaves every cell rounded
     }
   }
 
-  var table = Draft(request), plain = Draft(request)
-  settle(edit table)
+  table = search.settled_draft(request)
+  var plain = Draft(request)
   transfer.settle(edit plain)
   expect counts_of(table) == counts_of(plain) and table.limits == plain.limits
   expect table.imbalance() == 0 and is_consistent(table)

@@ -16,12 +16,6 @@ import ./logarithm
 const strides_per_move = 256.0
 const stride_bits = 11
 
-// In a thin table no unit has far to go. In a sparse one, searches cost less than the circuit.
-pub fn suits(table: Draft) -> Bool {
-  width = min(table.row_count, table.lines.size - table.row_count)
-  width >= 16 and table.cells.size >= width * width / 32
-}
-
 // Moves the divisors the way that the circuit proposes, for as far as that helps. Returns whether
 // they moved at all. The imbalance can grow, but mostly in ways that scaling each line then undoes.
 pub fn scale(edit table: Draft) -> Bool {

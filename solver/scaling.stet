@@ -8,6 +8,7 @@ import ./clusters
 import ./draft { Cell, Draft, Step }
 import ./logarithm
 import ./newton
+import ./strategy
 
 // A move that runs cells into their limits can take several more to pay off.
 const most_idle_moves = 6
@@ -15,7 +16,7 @@ const most_idle_moves = 6
 // Scales until the imbalance is at most `allowed`, or a round lowers it by no more than a
 // sixteenth. Transfers are quicker from there, most of all if many cells tie.
 pub fn scale(edit table: Draft, allowed: i128) {
-  if newton.suits(table) { scale_together(edit table, allowed) }
+  if strategy.uses_newton(table) { scale_together(edit table, allowed) }
   while table.imbalance() > allowed {
     goal = max(allowed, table.imbalance() - table.imbalance() / 16 - 1)
     scale_every_line(edit table)

@@ -7,8 +7,8 @@
 import ../model/request { Side }
 import ./draft { Draft, Step }
 import ./flow { Route }
-import ./newton
 import ./scaling
+import ./strategy
 
 // More searches than this would bring too many cells within their reach.
 const batch_size = 32
@@ -18,7 +18,7 @@ pub fn settle(edit table: Draft) {
   // Rounding the totals down takes less than a unit from each, so this much can be reached.
   // Newton's method needs more, or it would chase units that the rounded totals have no place for.
   reachable = table.lines.count(line => line.total > 0)
-  allowed = if newton.suits(table) { 2 * reachable } else { reachable }
+  allowed = if strategy.uses_newton(table) { 2 * reachable } else { reachable }
   while table.coarseness > 0 {
     balance(edit table, allowed)
     table.refine()
@@ -32,8 +32,6 @@ fn balance(edit table: Draft, allowed: i128) {
   // settle much of it at once, and scaling between them would spread it out again.
   scaling.scale(edit table, allowed)
 
-  // In a thin table, a search spends its time on the lines and not the cells.
-  is_wide = table.cells.size > 4 * table.lines.size
   loop {
     // A search from one side finds a chain to each line at the far end, but they may all start at
     // the same line. Searching from the other side then gives the rest their chains.
@@ -45,7 +43,7 @@ fn balance(edit table: Draft, allowed: i128) {
       transfer(edit table)
       table.close_gaps()
       if table.imbalance() >= before { panic("a possible request always has a chain") }
-      if is_wide and table.imbalance() > allowed + batch_size {
+      if strategy.batches_searches(table) and table.imbalance() > allowed + batch_size {
         search_nearby(edit table, allowed, distance)
       }
     }
