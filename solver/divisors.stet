@@ -18,7 +18,7 @@ const centering_rounds = 4
 const first_most_pushes = 8
 
 // The draft has to meet its totals.
-pub fn choose(take table: Draft, weights: [List<Int>]) -> Solution {
+pub fn choose(take table: Draft) -> Solution {
   center(edit table)
   bring_columns_near_one(edit table)
   var solution = made_exact(table)
@@ -29,7 +29,6 @@ pub fn choose(take table: Draft, weights: [List<Int>]) -> Solution {
   groups = joined_by(solution.table, (cell, step) => solution.position(cell, step) is :at)
     .strongly_connected_components()
   for group in 0..groups.count { shorten(edit solution, groups, group) }
-  choose_for_empty_lines(edit solution, weights)
   solution
 }
 
@@ -113,28 +112,6 @@ fn bring_columns_near_one(edit table: Draft) {
     logs = columns.map(line => table.lines[line].log_divisor).sorted()
     median = logs.get(logs.size / 2) else continue
     for line in part { table.raise_level(line, median) }
-  }
-}
-
-// Gives each line whose total is 0 a divisor that makes its largest quotient about a quarter. A
-// column's stays at 1 if that's enough.
-fn choose_for_empty_lines(edit solution: Solution, weights: [List<Int>]) {
-  (row_count, line_count) = (weights.size, solution.divisors.size)
-  for line in 0..line_count {
-    if solution.table.lines[line].total > 0 { continue }
-
-    is_row = line < row_count
-    (first, end) = if is_row { (row_count, line_count) } else { (0, row_count) }
-    var logs: List<i128> = if is_row { [] } else { [0] }
-    for other in first..end {
-      weight = i128(weights[min(line, other)][max(line, other) - row_count])
-      across = solution.table.lines[other].log_divisor
-      if weight > 0 { logs.push(logarithm.of_int(4 * weight) - across) }
-    }
-
-    preferred = logarithm.to_fraction(logs.max() else 0)
-    (low, high) = (preferred.over(Fraction(2)), preferred.times(Fraction(2)))
-    solution.set_divisor(line, decimals.short_between(low, high, preferred))
   }
 }
 

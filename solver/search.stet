@@ -5,13 +5,16 @@ import ../model/answer { Answer }
 import ../model/request { Request }
 import ./divisors
 import ./draft { Draft }
+import ./empty_lines
 import ./forced { SetAside }
 import ./strategy
 import ./transfer
 
 // The answer isn't checked here.
 pub fn find_answer(possible: Request) -> Answer {
-  divisors.choose(settled_draft(possible), possible.weights).answer()
+  var solution = divisors.choose(settled_draft(possible))
+  empty_lines.choose_divisors(edit solution, possible)
+  solution.answer()
 }
 
 // Returns a draft that meets its totals.
