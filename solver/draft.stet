@@ -12,6 +12,7 @@
 // 2^coarseness real ones, and rounds the totals down to match. It's then refined, a bit at a time.
 // Minimums are rounded down and maximums up, so that a coarse draft has all the room of a real one.
 
+import graph { Graph }
 import ../model/request { Limits, Request, Side, wide_sum }
 import ./logarithm
 
@@ -295,6 +296,17 @@ pub fn Draft.side_of(self, line: Int) -> Side {
 // The step that a chain takes at the cell after `line`, if it adds units after the lines of `side`.
 pub fn Draft.step_after(self, line: Int, side: Side) -> Step {
   if @side_of(line) == side { :up } else { :down }
+}
+
+// Returns a graph of the lines, with an edge for each step of a chain that passes the test.
+pub fn Draft.graph_of_steps(self, is_joined: fn(Cell, Step) -> Bool) -> Graph {
+  Graph.filled_by(@lines.size, (edit edges, line) => {
+    step = @step_after(line, :rows)
+    for index in @lines[line].cells {
+      cell = @cells[index]
+      if is_joined(cell, step) { edges.add(cell.across(line)) }
+    }
+  })
 }
 
 // How many chains need to start at this line. It's negative if they need to end there.
