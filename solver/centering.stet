@@ -1,7 +1,8 @@
 // A search stops with many divisors at the very ends of the ranges that give its counts. This moves
 // them toward the middle, where there's room to shorten them. It changes no count.
 
-import ./draft { Draft, Step }
+import ./cell { Step }
+import ./draft { Draft }
 import ./logarithm
 import ./scaling
 

@@ -6,7 +6,8 @@
 
 import big { Integer }
 import ../model/fraction { Fraction }
-import ./draft { Draft, Placement, Step }
+import ./cell { Step }
+import ./draft { Draft, Placement }
 import ./exact { Solution }
 import ./logarithm
 

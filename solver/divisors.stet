@@ -3,9 +3,10 @@
 
 import graph { Components }
 import ../model/fraction { Fraction }
+import ./cell { Step }
 import ./centering { is_tight }
 import ./decimals
-import ./draft { Draft, Step }
+import ./draft { Draft }
 import ./exact { Solution }
 import ./logarithm
 

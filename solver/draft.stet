@@ -14,6 +14,7 @@
 
 import graph { Graph }
 import ../model/request { Limits, Request, Side, wide_sum }
+import ./cell { Cell, Step, range_of }
 import ./logarithm
 
 // Dealing out this many units costs about as much as refining once.
@@ -23,60 +24,6 @@ const most_units_per_cell = 4
 // is far below its minimum, and one whose divisors multiply to 2^-128 or less is far above its
 // maximum.
 pub const widest_gap = 128 * logarithm.one
-
-pub table Step | change: Int {
-  up           | 1
-  down         | -1
-}
-
-pub fn Step.reversed(self) -> Step {
-  if self is :up { :down } else { :up }
-}
-
-// The count is right while the logarithms of the two divisors add up to a number from `lowest` to
-// `highest`. At a limit, `can_gain` or `can_lose` is false, and the range has no end on that side.
-// A count of 0 has no `highest`, and that field isn't used. The fields that `room` reads come
-// first, since a search spends most of its time waiting for them.
-pub type Cell {
-  pub readonly row: Int,
-  pub readonly column: Int,
-  can_gain: Bool = true,
-  can_lose: Bool = false,
-  lowest: i128,
-  highest: i128,
-  pub readonly weight: Int,
-  pub readonly count: i128,
-  log_twice_weight: i128,
-}
-
-// Returns the cell's other line.
-pub fn Cell.across(self, line: Int) -> Int {
-  if line == @row { @column } else { @row }
-}
-
-// Returns the two lines in the order that a chain passes them, if it adds units after rows.
-pub fn Cell.ends(self, step: Step) -> (Int, Int) {
-  if step is :up { (@row, @column) } else { (@column, @row) }
-}
-
-pub inline fn Cell.is_at_limit(self, step: Step) -> Bool {
-  not (if step is :up { @can_gain } else { @can_lose })
-}
-
-// Returns the logarithm of the product of divisors that makes the quotient `halves / 2`.
-fn Cell.product_at(self, halves: i128) -> i128 { @log_twice_weight - logarithm.of_int(halves) }
-
-fn Cell.set_count(edit self, count: i128) {
-  @count = count
-  @lowest = @product_at(2 * count + 1)
-  if count > 0 { @highest = @product_at(2 * count - 1) }
-}
-
-fn Cell.add(edit self, change: i128, edit lines: [Line]) {
-  @set_count(@count + change)
-  lines[@row].shortfall -= change
-  lines[@column].shortfall -= change
-}
 
 // `total` is in real units. `shortfall` is how many of the draft's units the line still lacks, and
 // is negative if it has too many.
@@ -104,19 +51,10 @@ pub fn Draft.new(request: Request) -> Draft {
 
       lines[row].cells.push(cells.size)
       lines[column].cells.push(cells.size)
-      log = logarithm.of_int(2 * i128(weight))
       if request.has_limits() { limits.push(request.limits_at(row, index)) }
-      cells.push(Cell {
-        row,
-        column,
-        weight,
-        count: 0,
-        log_twice_weight: log,
-        lowest: log,
-        highest: 0,
-      })
-
-      lines[row].log_divisor = max(lines[row].log_divisor, log)
+      cell = Cell(row, column, weight)
+      cells.push(cell)
+      lines[row].log_divisor = max(lines[row].log_divisor, cell.log_twice_weight)
     }
   }
 
@@ -137,29 +75,16 @@ pub fn Draft.new(request: Request) -> Draft {
 // divisors to match.
 pub fn Draft.set_limits(edit self, take limits: List<Limits>) {
   @limits = limits
-  for index in 0..@limits.size { @keep_limits(index) }
+  for index in 0..@limits.size { @set_count(index, @cells[index].count) }
   @count_real_limits()
 }
 
-// Brings a cell inside its limits, and notes whether it's at either.
-inline fn Draft.keep_limits(edit self, index: Int) {
-  edit cell = @cells[index]
-  limits = @limits.get(index) else {
-    cell.can_lose = cell.count > 0
-    return
-  }
-
-  (least, most) = in_units(limits, @coarseness)
-  change = cell.count.clamp(least, most) - cell.count
-  if change != 0 { cell.add(change, edit @lines) }
-  (cell.can_gain, cell.can_lose) = (cell.count < most, cell.count > least)
-}
-
-// Returns the least and the most that a cell may count. A fixed cell needs no room between them.
-inline fn in_units(limits: Limits, coarseness: Int) -> (i128, i128) {
-  least = i128(limits.minimum >> coarseness)
-  maximum = limits.maximum else return (least, i128.max_value())
-  (least, if maximum == limits.minimum { least } else { i128(-(-maximum >> coarseness)) })
+// Returns a cell's limits in the draft's units. A fixed cell needs no room between them.
+inline fn Draft.limits_in_units(self, index: Int) -> Limits {
+  real = @limits.get(index) else return Limits {}
+  minimum = real.minimum >> @coarseness
+  if real.maximum == real.minimum { return Limits { minimum, maximum: minimum } }
+  Limits { minimum, maximum: real.maximum.map(maximum => -(-maximum >> @coarseness)) }
 }
 
 // Works out the shortfalls again, with each cell that's at a limit counting as the real one. The
@@ -169,7 +94,7 @@ fn Draft.count_real_limits(edit self) {
 
   var lacking = @lines.map(line => i128(line.total))
   for index, cell in @cells {
-    (least, most) = in_units(@limits[index], 0)
+    (least, most) = range_of(@limits[index])
     real_count = (cell.count << @coarseness).clamp(least, most)
     lacking[cell.row] -= real_count
     lacking[cell.column] -= real_count
@@ -184,13 +109,12 @@ pub fn Draft.refine(edit self) {
 
   @coarseness -= 1
   for index, edit line in @lines {
-    line.shortfall = 2 * line.shortfall + ((line.total >> @coarseness) & 1)
+    line.shortfall += (line.total >> @coarseness) - (line.total >> (@coarseness + 1))
     if index < @row_count { line.log_divisor -= logarithm.one }
   }
 
   for index in 0..@cells.size {
-    if @cells[index].count > 0 { @cells[index].set_count(2 * @cells[index].count) }
-    @keep_limits(index)
+    @set_count(index, 2 * @cells[index].count)
     @round(index)
   }
 
@@ -213,9 +137,7 @@ pub fn Draft.with_cells_at(self, placement_of: fn(Cell) -> Placement) -> Draft {
       limits.maximum = limits.maximum.map(maximum => maximum - dropped)
     }
 
-    edit cell = other.cells[index]
-    cell.log_twice_weight = logarithm.of_int(2 * count + step.change) - step.change * room
-    cell.set_count(count)
+    other.cells[index] = original.stand_in(count, other.limits_in_units(index), step, room)
     other.round(index)
   }
 
@@ -235,8 +157,7 @@ pub fn Draft.round_every_cell(edit self) {
     change = @estimated_change(index, 0)
     if change == 0 { continue }
 
-    @cells[index].add(change, edit @lines)
-    @keep_limits(index)
+    @set_count(index, @cells[index].count + change)
     @round(index)
   }
 }
@@ -252,7 +173,7 @@ pub inline fn Draft.estimated_change(self, index: Int, growth: i128) -> Int {
 
     first = F64(step.change)
     rest = (F64(cell.count) + first / 2.0) * (first * logarithm.to_natural(beyond)).expm1()
-    (least, most) = in_units(@limits.get(index) else Limits {}, @coarseness)
+    (least, most) = range_of(@limits_in_units(index))
     return Int(i128((first + rest).to_int_clamped()).clamp(least - cell.count, most - cell.count))
   }
 
@@ -334,23 +255,20 @@ pub inline fn Draft.room_without_limits(self, cell: Cell, step: Step) -> i128? {
 }
 
 inline fn Draft.distance(self, cell: Cell, step: Step) -> i128 {
-  product = @lines[cell.row].log_divisor + @lines[cell.column].log_divisor
-  if step is :up { product - cell.lowest } else { cell.highest - product }
+  cell.distance(step, @lines[cell.row].log_divisor + @lines[cell.column].log_divisor)
 }
 
-// Adds or removes one unit. The caller has to move the divisors to match.
-pub fn Draft.step(edit self, index: Int, step: Step) {
+// Sets a count, as nearly as its limits allow. The caller has to move the divisors to match.
+pub fn Draft.set_count(edit self, index: Int, count: i128) {
+  limits = @limits_in_units(index)
   edit cell = @cells[index]
-  cell.count += step.change
-  @lines[cell.row].shortfall -= step.change
-  @lines[cell.column].shortfall -= step.change
-  match step {
-    :up => (cell.lowest, cell.highest) = (cell.product_at(2 * cell.count + 1), cell.lowest)
-    :down => {
-      cell.lowest = cell.highest
-      if cell.count > 0 { cell.highest = cell.product_at(2 * cell.count - 1) }
-    }
-  }
+  before = cell.count
+  cell.set_count(count, limits)
+  change = cell.count - before
+  @lines[cell.row].shortfall -= change
+  @lines[cell.column].shortfall -= change
+}
 
-  @keep_limits(index)
+pub fn Draft.step(edit self, index: Int, step: Step) {
+  @set_count(index, @cells[index].count + step.change)
 }

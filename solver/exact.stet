@@ -3,7 +3,8 @@
 
 import ../model/answer { Answer, Hold, Tie }
 import ../model/fraction { Fraction }
-import ./draft { Cell, Draft, Step }
+import ./cell { Cell, Step }
+import ./draft { Draft }
 import ./logarithm
 
 // Each line's `log_divisor` is kept as the logarithm of its exact divisor.

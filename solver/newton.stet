@@ -8,8 +8,9 @@
 // The floats here only propose divisors. The draft then rounds its cells as it always does.
 
 import math
+import ./cell { Cell }
 import ./circuit
-import ./draft { Cell, Draft }
+import ./draft { Draft }
 import ./logarithm
 
 // The proposed move is cut into this many strides, and fewer than 2^stride_bits are taken.

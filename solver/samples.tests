@@ -3,7 +3,8 @@
 import random
 import ../model/request { Request }
 import ../test/support/hidden_table { HiddenTable }
-import ./draft { Draft, Step }
+import ./cell { Step }
+import ./draft { Draft }
 
 // Three parties in three districts.
 pub const election = Request {

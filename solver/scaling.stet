@@ -4,8 +4,9 @@
 
 import graph { Components }
 import ../model/request { Side }
+import ./cell { Cell, Step }
 import ./clusters
-import ./draft { Cell, Draft, Step }
+import ./draft { Draft }
 import ./logarithm
 import ./newton
 import ./strategy

@@ -5,7 +5,8 @@
 // point, where it may be rounded either way.
 
 import ../model/request { Side }
-import ./draft { Draft, Step }
+import ./cell { Step }
+import ./draft { Draft }
 import ./flow { Route }
 import ./scaling
 import ./strategy
