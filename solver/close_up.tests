@@ -1,4 +1,5 @@
 import ./samples { is_consistent, possible_request }
+import ./search
 import ./transfer
 
 test "magnified_log undoes shrunk_factor" (high: i16, low: u64) {
@@ -9,14 +10,13 @@ test "magnified_log undoes shrunk_factor" (high: i16, low: u64) {
 
 test "a close-up leaves a table whose totals and cells are still right" (seed: Int) {
   most = Int.max_value()
-  var table = Draft(possible_request(seed, 4, each(2, most), each(1, 5, most / 4)))
-  transfer.settle(edit table)
+  table = search.settled_draft(possible_request(seed, 4, each(2, most), each(1, 5, most / 4)))
   var solution = Solution(table)
 
   var magnified = of(solution, bits_per_step)
   expect is_consistent(magnified)
 
-  transfer.settle(edit magnified)
+  transfer.balance(edit magnified, allowed: 0)
   apply(edit solution, magnified, bits_per_step)
   expect solution.table.imbalance() == 0
   expect solution.correct(solution.divisors.size)

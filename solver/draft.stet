@@ -7,118 +7,82 @@
 // A line's level is the logarithm of its divisor for a row, and the negative of that for a column.
 // A cell's quotient depends only on the gap between its two levels, so lines that are raised
 // together keep the quotients that they share.
-//
-// Large totals can't be dealt out one at a time. So a draft starts with a unit that stands for
-// 2^coarseness real ones, and rounds the totals down to match. It's then refined, a bit at a time.
-// Minimums are rounded down and maximums up, so that a coarse draft has all the room of a real one.
 
 import graph { Graph }
-import ../model/request { Limits, Request, Side, wide_sum }
+import ../model/request { Limits, Request, Side }
 import ./cell { Cell, Step, range_of }
+import ./cell_limits { CellLimits }
 import ./logarithm
-
-// Dealing out this many units costs about as much as refining once.
-const most_units_per_cell = 4
 
 // Weights and counts have at most about 64 bits. So a cell whose divisors multiply to 2^128 or more
 // is far below its minimum, and one whose divisors multiply to 2^-128 or less is far above its
 // maximum.
 pub const widest_gap = 128 * logarithm.one
 
-// `total` is in real units. `shortfall` is how many of the draft's units the line still lacks, and
-// is negative if it has too many.
+// `shortfall` is how many units the line still lacks, and is negative if it has too many.
 pub data Line { cells: List<Int> = [], total: Int, shortfall: i128, log_divisor: i128 = 0 }
 
-// `limits` has each cell's, in real units. It's empty if the request has none.
+// `has_limits` is whether the request has any.
 pub data Draft {
   row_count: Size,
-  coarseness: Int,
   lines: List<Line>,
-  cells: List<Cell>,
-  limits: List<Limits>,
+  cells: List<Cell> = [],
+  limits: CellLimits = CellLimits(),
+  has_limits: Bool,
 }
 
-// Returns a draft whose counts are all at their minimums, and whose totals are quick to deal out.
+// Returns a draft whose counts are all at their minimums.
 pub fn Draft.new(request: Request) -> Draft {
   row_count = request.row_totals.size
-  var lines =
-    (request.row_totals + request.column_totals).map(total => Line { total, shortfall: total })
-  var cells = List<Cell>(), limits = List<Limits>()
+  totals = request.row_totals + request.column_totals
+  lines = totals.map(total => Line { total, shortfall: total })
+  var table = Draft { row_count, lines, has_limits: request.has_limits() }
   for row, weights in request.weights {
     for index, weight in weights {
       column = row_count + index
-      if weight == 0 or lines[row].total == 0 or lines[column].total == 0 { continue }
-
-      lines[row].cells.push(cells.size)
-      lines[column].cells.push(cells.size)
-      if request.has_limits() { limits.push(request.limits_at(row, index)) }
-      cell = Cell(row, column, weight)
-      cells.push(cell)
-      lines[row].log_divisor = max(lines[row].log_divisor, cell.log_twice_weight)
+      if weight == 0 or totals[row] == 0 or totals[column] == 0 { continue }
+      table.add_cell(Cell(row, column, weight), request.limits_at(row, index))
     }
   }
 
-  var coarseness = 0, units = wide_sum(request.row_totals)
-  for limit in limits { units -= limit.minimum }
-  while units > most_units_per_cell * cells.size {
-    coarseness += 1
-    units >>= 1
-  }
-
-  for edit line in lines { line.shortfall >>= coarseness }
-  var table = Draft { row_count, coarseness, lines, cells, limits: [] }
-  table.set_limits(limits)
   table
 }
 
-// Brings each cell inside its new limits. If that frees a held one, the caller has to move the
-// divisors to match.
-pub fn Draft.set_limits(edit self, take limits: List<Limits>) {
-  @limits = limits
-  for index in 0..@limits.size { @set_count(index, @cells[index].count) }
-  @count_real_limits()
+fn Draft.add_cell(edit self, cell: Cell, limits: Limits) {
+  index = @cells.size
+  @cells.push(cell)
+  @lines[cell.row].cells.push(index)
+  @lines[cell.column].cells.push(index)
+  @set_cell(index, limits.minimum, limits)
+
+  // This leaves no quotient above a half.
+  @lines[cell.row].log_divisor = max(@lines[cell.row].log_divisor, cell.log_twice_weight)
 }
 
-// Returns a cell's limits in the draft's units. A fixed cell needs no room between them.
-inline fn Draft.limits_in_units(self, index: Int) -> Limits {
-  real = @limits.get(index) else return Limits {}
-  minimum = real.minimum >> @coarseness
-  if real.maximum == real.minimum { return Limits { minimum, maximum: minimum } }
-  Limits { minimum, maximum: real.maximum.map(maximum => -(-maximum >> @coarseness)) }
+pub fn Draft.set_total(edit self, line: Int, total: Int) {
+  @lines[line].shortfall += total - @lines[line].total
+  @lines[line].total = total
 }
 
-// Works out the shortfalls again, with each cell that's at a limit counting as the real one. The
-// rounded limits all err the same way, and the other cells would have to make up for every one.
-fn Draft.count_real_limits(edit self) {
-  if @limits.is_empty() { return }
-
-  var lacking = @lines.map(line => i128(line.total))
-  for index, cell in @cells {
-    (least, most) = range_of(@limits[index])
-    real_count = (cell.count << @coarseness).clamp(least, most)
-    lacking[cell.row] -= real_count
-    lacking[cell.column] -= real_count
-  }
-
-  for index, edit line in @lines { line.shortfall = lacking[index] >> @coarseness }
+// Sets a cell's limits, and then its count. The caller has to move the divisors to match.
+pub inline fn Draft.set_cell(edit self, index: Int, count: i128, limits: Limits) {
+  @limits.set(index, limits)
+  @set_count(index, count)
 }
 
-// Halves the unit, which doubles every quotient.
-pub fn Draft.refine(edit self) {
-  require @coarseness > 0
+// Sets a count, as nearly as its limits allow. The caller has to move the divisors to match.
+pub fn Draft.set_count(edit self, index: Int, count: i128) {
+  limits = @limits.at(index)
+  edit cell = @cells[index]
+  before = cell.count
+  cell.set_count(count, limits)
+  change = cell.count - before
+  @lines[cell.row].shortfall -= change
+  @lines[cell.column].shortfall -= change
+}
 
-  @coarseness -= 1
-  for index, edit line in @lines {
-    line.shortfall += (line.total >> @coarseness) - (line.total >> (@coarseness + 1))
-    if index < @row_count { line.log_divisor -= logarithm.one }
-  }
-
-  for index in 0..@cells.size {
-    @set_count(index, 2 * @cells[index].count)
-    @round(index)
-  }
-
-  @count_real_limits()
+pub fn Draft.step(edit self, index: Int, step: Step) {
+  @set_count(index, @cells[index].count + step.change)
 }
 
 // A count, and the room between its quotient and the half-way point in one direction.
@@ -131,13 +95,15 @@ pub fn Draft.with_cells_at(self, placement_of: fn(Cell) -> Placement) -> Draft {
   var other = Draft { ..self, lines: @lines.map(line => Line { ..line, log_divisor: 0 }) }
   for index, original in @cells {
     Placement { count, step, room } = placement_of(original)
-    if edit other.limits.get(index) is some(limits) {
-      dropped = Int(original.count - count)
-      limits.minimum = max(limits.minimum - dropped, 0)
-      limits.maximum = limits.maximum.map(maximum => maximum - dropped)
+    dropped = Int(original.count - count)
+    real = @limits.at(index)
+    limits = Limits {
+      minimum: max(real.minimum - dropped, 0),
+      maximum: real.maximum.map(maximum => maximum - dropped),
     }
 
-    other.cells[index] = original.stand_in(count, other.limits_in_units(index), step, room)
+    other.limits.set(index, limits)
+    other.cells[index] = original.stand_in(count, limits, step, room)
     other.round(index)
   }
 
@@ -145,7 +111,7 @@ pub fn Draft.with_cells_at(self, placement_of: fn(Cell) -> Placement) -> Draft {
 }
 
 // Steps a cell until its count is the rounding of its quotient, or it reaches a limit.
-inline fn Draft.round(edit self, index: Int) {
+pub inline fn Draft.round(edit self, index: Int) {
   for step in Step.all {
     while @room(@cells[index], step) is some(room) and room < 0 { @step(index, step) }
   }
@@ -173,7 +139,7 @@ pub inline fn Draft.estimated_change(self, index: Int, growth: i128) -> Int {
 
     first = F64(step.change)
     rest = (F64(cell.count) + first / 2.0) * (first * logarithm.to_natural(beyond)).expm1()
-    (least, most) = range_of(@limits_in_units(index))
+    (least, most) = range_of(@limits.at(index))
     return Int(i128((first + rest).to_int_clamped()).clamp(least - cell.count, most - cell.count))
   }
 
@@ -256,19 +222,4 @@ pub inline fn Draft.room_without_limits(self, cell: Cell, step: Step) -> i128? {
 
 inline fn Draft.distance(self, cell: Cell, step: Step) -> i128 {
   cell.distance(step, @lines[cell.row].log_divisor + @lines[cell.column].log_divisor)
-}
-
-// Sets a count, as nearly as its limits allow. The caller has to move the divisors to match.
-pub fn Draft.set_count(edit self, index: Int, count: i128) {
-  limits = @limits_in_units(index)
-  edit cell = @cells[index]
-  before = cell.count
-  cell.set_count(count, limits)
-  change = cell.count - before
-  @lines[cell.row].shortfall -= change
-  @lines[cell.column].shortfall -= change
-}
-
-pub fn Draft.step(edit self, index: Int, step: Step) {
-  @set_count(index, @cells[index].count + step.change)
 }

@@ -6,30 +6,36 @@
 
 import graph { Components, Graph }
 import ../model/request { Limits }
+import ./cell_limits { CellLimits }
 import ./draft { Draft }
 import ./logarithm
 import ./transport { Transport }
 
 // What it takes to undo `set_aside`.
-pub type SetAside { groups: Components, limits: List<Limits> }
+pub type SetAside { groups: Components, limits: CellLimits }
 
 // Fixes each forced cell at its count.
 pub fn set_aside(edit table: Draft) -> SetAside {
   limits = copy table.limits
   counts = any_possible_counts(table)
   groups = groups_of(table, counts)
-  table.set_limits(List.filled_by(limits.size, index => {
-    (cell, count) = (table.cells[index], counts[index])
+  for index, count in counts {
+    cell = table.cells[index]
     is_forced = groups.labels[cell.row] != groups.labels[cell.column]
-    if is_forced { Limits { minimum: count, maximum: count } } else { limits[index] }
-  }))
+    if is_forced {
+      table.set_cell(index, count, Limits { minimum: count, maximum: count })
+    }
+  }
 
   SetAside { groups, limits }
 }
 
 // Gives a settled draft its own limits again, and moves the groups apart so that no count changes.
 pub fn SetAside.put_back(self, edit table: Draft) {
-  table.set_limits(@limits)
+  for index in 0..table.cells.size {
+    table.set_cell(index, table.cells[index].count, @limits.at(index))
+  }
+
   for group in 0..@groups.count { move_clear(edit table, @groups, group) }
 }
 
@@ -37,10 +43,12 @@ pub fn SetAside.put_back(self, edit table: Draft) {
 fn any_possible_counts(table: Draft) -> List<Int> {
   totals = table.lines.map(line => line.total)
   var network = Transport(:rows, totals[..table.row_count], totals[table.row_count..])
-  for index, cell in table.cells { network.add_cell(cell.row, cell.column, table.limits[index]) }
+  for index, cell in table.cells {
+    network.add_cell(cell.row, cell.column, table.limits.at(index))
+  }
 
   amounts = network.send().amounts
-  List.filled_by(amounts.size, index => table.limits[index].minimum + amounts[index])
+  List.filled_by(amounts.size, index => table.limits.at(index).minimum + amounts[index])
 }
 
 // Two lines are in the same group if a unit could go around a ring through both. A chain can only
@@ -50,7 +58,7 @@ fn groups_of(table: Draft, counts: [Int]) -> Components {
     .filled_by(table.lines.size, (edit edges, line) => {
       is_row = table.side_of(line) is :rows
       for index in table.lines[line].cells {
-        Limits { minimum, maximum } = table.limits[index]
+        Limits { minimum, maximum } = table.limits.at(index)
         can_step = if is_row { maximum != counts[index] } else { minimum != counts[index] }
         if can_step { edges.add(table.cells[index].across(line)) }
       }

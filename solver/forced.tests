@@ -1,8 +1,8 @@
 import random
 import ../model/request { Request }
+import ./coarse
 import ./samples { counts_of, is_consistent }
 import ./search
-import ./transfer
 
 test "setting forced cells aside changes no count, and leaves every cell rounded" (seed: Int) {
   // Blocks on the diagonal are free. The cells below them have minimums, and those above maximums.
@@ -25,7 +25,8 @@ test "setting forced cells aside changes no count, and leaves every cell rounded
 
   table = search.settled_draft(request)
   var plain = Draft(request)
-  transfer.settle(edit plain)
-  expect counts_of(table) == counts_of(plain) and table.limits == plain.limits
+  coarse.settle(edit plain, coarse.coarseness_for(plain))
+  expect counts_of(table) == counts_of(plain)
+  for index in 0..table.cells.size { expect table.limits.at(index) == plain.limits.at(index) }
   expect table.imbalance() == 0 and is_consistent(table)
 }

@@ -1,7 +1,8 @@
 import ../model/request { Request }
+import ./coarse
 import ./samples { is_consistent, limited_request, possible_request }
 import ./scaling
-import ./transfer
+import ./search
 
 test "one move carries hundreds of units the length of a chain" {
   // Each row shares its units with two neighboring columns, or each column with two rows.
@@ -10,13 +11,12 @@ test "one move carries hundreds of units the length of a chain" {
     if column == row or column - row == column_count - row_count { 1_000_000 } else { 0 }
   }))
 
-  var table = Draft(Request {
+  var table = search.settled_draft(Request {
     weights,
     row_totals: weights.map(row => row.sum()),
     column_totals: List.filled_by(column_count, column => weights.sum(row => row[column])),
   })
 
-  transfer.settle(edit table)
   first = if row_count > column_count { 0 } else { row_count }
   table.lines[first].shortfall = 200
   table.lines[first + 20].shortfall = -200
@@ -33,18 +33,20 @@ test "a move keeps cells rounded and in their limits, and can't add many units" 
     )
   )
 
+  real_limits = List.filled_by(table.cells.size, index => table.limits.at(index))
+  var units = coarse.coarsen(edit table, coarse.coarseness_for(table))
   for _ in 0..5 {
     before = table.imbalance()
     _ = scale(edit table)
     expect is_consistent(table)
     expect table.imbalance() <= before + max(before, table.cells.size)
-    for index, limits in table.limits {
-      unit = i128(1) << table.coarseness
+    for index, limits in real_limits {
+      unit = i128(1) << units.coarseness
       real_count = table.cells[index].count * unit
       expect limits.minimum - unit < real_count < (limits.maximum else Int.max_value()) + unit
     }
 
     scaling.scale_every_line(edit table)
-    if table.coarseness > 0 { table.refine() }
+    if units.coarseness > 0 { units.refine(edit table) }
   }
 }

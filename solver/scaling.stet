@@ -129,7 +129,7 @@ fn take_nearest(edit table: Draft, take candidates: List<Candidate>, most_steps:
 // holds no cell, if there is one. A line of fixed cells has no range, and goes by their quotients.
 fn center(edit table: Draft, line: Int) {
   var rooms = least_rooms(table, line, (cell, step) => table.room(cell, step))
-  if not table.limits.is_empty() {
+  if table.has_limits {
     unheld = least_rooms(table, line, (cell, step) => table.room_without_limits(cell, step))
     must_hold = unheld is (some(above), some(below)) and above + below <= 0
     if not must_hold or rooms is (none, none) { rooms = unheld }
@@ -138,7 +138,7 @@ fn center(edit table: Draft, line: Int) {
   // If every count is at the same kind of limit, the range has only one end. This margin from it is
   // too small to hold the nearest cell. If every count is 0, it makes the largest quotient a
   // quarter.
-  margin = logarithm.one / (i128(table.lines[line].total >> table.coarseness) + 1)
+  margin = logarithm.one / (i128(table.lines[line].total) + 1)
   table.lines[line].log_divisor += match rooms {
     (some(above), some(below)) => (below - above) / 2
     (some(above), none) => margin - above

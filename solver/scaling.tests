@@ -1,4 +1,5 @@
 import ../model/request { Request }
+import ./coarse
 import ./samples { counts_of, election, is_consistent, possible_request }
 
 test "one row is shared out by the Sainte-Laguë method" {
@@ -15,6 +16,7 @@ test "scaling alone settles an ordinary election" {
 
 test "each round meets the columns, keeps cells rounded and does no harm" (seed: Int) {
   var table = Draft(possible_request(seed, 5, each(3, 1000), 6))
+  _ = coarse.coarsen(edit table, coarseness: each(0, 1))
   for _ in 0..3 {
     expect is_consistent(table)
     before = table.imbalance()
@@ -44,7 +46,6 @@ test "scaling stops when it stalls" {
 
 test "a scaled cluster is in balance, and keeps cells rounded" (seed: Int) {
   var table = Draft(possible_request(seed, 8, each(3, Int.max_value()), 6))
-  while table.coarseness > 0 { table.refine() }
   scale_every_line(edit table)
 
   found = clusters.merged(table, clusters.single_lines(table)) else return

@@ -5,11 +5,12 @@ import ../model/answer { Answer }
 import ../model/request { Request }
 import ./centering
 import ./close_up
+import ./coarse
 import ./divisors
 import ./draft { Draft }
 import ./empty_lines
 import ./exact { Solution }
-import ./forced { SetAside }
+import ./forced
 import ./strategy
 import ./transfer
 
@@ -32,14 +33,15 @@ pub fn find_answer(possible: Request) -> Answer {
 // Returns a draft that meets its totals.
 pub fn settled_draft(possible: Request) -> Draft {
   var table = Draft(possible)
-  aside: SetAside? = if strategy.sets_forced_cells_aside(table) {
-    forced.set_aside(edit table)
+  coarseness = coarse.coarseness_for(table)
+  if strategy.sets_forced_cells_aside(table) {
+    aside = forced.set_aside(edit table)
+    coarse.settle(edit table, coarseness)
+    aside.put_back(edit table)
   } else {
-    none
+    coarse.settle(edit table, coarseness)
   }
 
-  transfer.settle(edit table)
-  if aside is some(cells) { cells.put_back(edit table) }
   table
 }
 
@@ -55,7 +57,7 @@ fn made_exact(take table: Draft) -> Solution {
     most_pushes = min(2 * most_pushes, solution.divisors.size)
 
     var magnified = close_up.of(solution, bits)
-    transfer.settle(edit magnified)
+    transfer.balance(edit magnified, allowed: 0)
     centering.center(edit magnified)
     close_up.apply(edit solution, magnified, bits)
   }

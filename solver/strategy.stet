@@ -21,7 +21,7 @@ pub fn uses_newton(table: Draft) -> Bool { is_broad_and_dense(table) }
 // maximum flow, and saves sending units through one group of lines after another. That's slow just
 // where Newton's method is needed: where units have far to go, and each search has many cells.
 pub fn sets_forced_cells_aside(table: Draft) -> Bool {
-  not table.limits.is_empty() and is_broad_and_dense(table)
+  table.has_limits and is_broad_and_dense(table)
 }
 
 // Whether to search for chains in batches, which skip the cells that are out of their reach.

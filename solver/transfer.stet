@@ -14,21 +14,8 @@ import ./strategy
 // More searches than this would bring too many cells within their reach.
 const batch_size = 32
 
-// Refines a draft to real units, and makes it meet its totals, which has to be possible.
-pub fn settle(edit table: Draft) {
-  // Rounding the totals down takes less than a unit from each, so this much can be reached.
-  // Newton's method needs more, or it would chase units that the rounded totals have no place for.
-  reachable = table.lines.count(line => line.total > 0)
-  allowed = if strategy.uses_newton(table) { 2 * reachable } else { reachable }
-  while table.coarseness > 0 {
-    balance(edit table, allowed)
-    table.refine()
-  }
-
-  balance(edit table, allowed: 0)
-}
-
-fn balance(edit table: Draft, allowed: i128) {
+// Scales and transfers until the imbalance is at most `allowed`, which has to be possible.
+pub fn balance(edit table: Draft, allowed: i128) {
   // Scaling only gets one turn. Searches gather the imbalance into a few lines, where they can
   // settle much of it at once, and scaling between them would spread it out again.
   scaling.scale(edit table, allowed)

@@ -1,15 +1,14 @@
 import ../model/request { Request }
 import ./samples { counts_of, is_consistent, limited_request, possible_request }
+import ./search { settled_draft }
 
 test "a chain fills a cell that scaling stalls before" {
   weights: List<List<Int>> = [[1_000_000_000, 1], [0, 1]]
-  var table = Draft(Request { weights, row_totals: [10, 10], column_totals: [9, 11] })
-  var settled = copy table
-  settle(edit settled)
-  expect counts_of(settled) == [9, 1, 10]
+  request = Request { weights, row_totals: [10, 10], column_totals: [9, 11] }
+  expect counts_of(settled_draft(request)) == [9, 1, 10]
 
   // Settling also scales clusters, so this does without them.
-  while table.coarseness > 0 { table.refine() }
+  var table = Draft(request)
   for _ in 0..10 { scaling.scale_every_line(edit table) }
   expect table.imbalance() == 2
 
@@ -20,7 +19,6 @@ test "a chain fills a cell that scaling stalls before" {
 
 test "opening chains keeps cells rounded, and lets a unit move" (seed: Int, side: Side) {
   var table = Draft(possible_request(seed, 5, 1000, 6))
-  while table.coarseness > 0 { table.refine() }  // Rounded totals may leave no chain.
   scaling.scale_every_line(edit table)
   before = table.imbalance()
 
@@ -30,18 +28,6 @@ test "opening chains keeps cells rounded, and lets a unit move" (seed: Int, side
   transfer(edit table)
   expect is_consistent(table)
   expect before == 0 or table.imbalance() < before
-}
-
-test "every possible request is settled" (seed: Int) {
-  var table = Draft(possible_request(seed, 6, each(1, 3, Int.max_value()), 6))
-  settle(edit table)
-  expect table.imbalance() == 0 and is_consistent(table)
-}
-
-test "large totals are settled too" (seed: Int) {
-  var table = Draft(possible_request(seed, 4, each(3, Int.max_value()), Int.max_value() / 4))
-  settle(edit table)
-  expect table.coarseness == 0 and table.imbalance() == 0 and is_consistent(table)
 }
 
 test "one search opens many chains between the same two lines" {
@@ -62,7 +48,6 @@ test "one search opens many chains between the same two lines" {
 
 test "searches keep cells rounded that are out of their scope" (seed: Int) {
   var table = Draft(each(possible_request(seed, 12, 1000, 6), limited_request(seed, 12, 1000, 6)))
-  while table.coarseness > 0 { table.refine() }
   scaling.scale_every_line(edit table)
   before = table.imbalance()
 
