@@ -6,8 +6,9 @@
 
 import big { Integer }
 import ../model/fraction { Fraction }
-import ./cell { Step }
-import ./draft { Draft, Placement }
+import ../model/request { Limits }
+import ./cell { Cell, Step }
+import ./draft { Draft }
 import ./exact { Solution }
 import ./logarithm
 
@@ -22,16 +23,37 @@ const most_count = 2
 // This is less than half of the way between the half-way points of `most_count`.
 const most_room = logarithm.one / 4
 
-// Returns the close-up, which has to be settled before it's applied.
+// Returns the close-up, whose divisors are all 1. A cell that it shows to be past its half-way
+// point is rounded the other way, so it has to be balanced before it's applied.
 pub fn of(solution: Solution, bits: Size) -> Draft {
-  solution.table.with_cells_at(cell => {
-    above = solution.table.room(cell, :up) else i128.max_value()
-    below = solution.table.room(cell, :down) else i128.max_value()
-    step: Step = if below < above { :down } else { :up }
-    is_close = min(above, below) <= logarithm.one >> bits_per_step
-    room = if is_close { magnified_log(solution.room(cell, step), bits) } else { most_room }
-    Placement { count: min(cell.count, most_count), step, room }
-  })
+  var magnified = copy solution.table
+  for edit line in magnified.lines { line.log_divisor = 0 }
+  for index, cell in solution.table.cells {
+    count = min(cell.count, most_count)
+    limits = lowered(solution.table.limits.at(index), Int(cell.count - count))
+    (step, room) = nearest_step(solution, cell, bits)
+    magnified.limits.set(index, limits)
+    magnified.cells[index] = cell.stand_in(count, limits, step, room)
+    magnified.round(index)
+  }
+
+  magnified
+}
+
+fn lowered(limits: Limits, units: Int) -> Limits {
+  Limits {
+    minimum: max(limits.minimum - units, 0),
+    maximum: limits.maximum.map(maximum => maximum - units),
+  }
+}
+
+// Returns the step that a cell is closest to taking, and its room for that in the close-up.
+fn nearest_step(solution: Solution, cell: Cell, bits: Size) -> (Step, i128) {
+  above = solution.table.room(cell, :up) else i128.max_value()
+  below = solution.table.room(cell, :down) else i128.max_value()
+  step: Step = if below < above { :down } else { :up }
+  is_close = min(above, below) <= logarithm.one >> bits_per_step
+  (step, if is_close { magnified_log(solution.room(cell, step), bits) } else { most_room })
 }
 
 // Moves the units that moved in the close-up, and moves the divisors to match.

@@ -10,7 +10,7 @@
 
 import graph { Graph }
 import ../model/request { Limits, Request, Side }
-import ./cell { Cell, Step, range_of }
+import ./cell { Cell, Step }
 import ./cell_limits { CellLimits }
 import ./logarithm
 
@@ -85,65 +85,11 @@ pub fn Draft.step(edit self, index: Int, step: Step) {
   @set_count(index, @cells[index].count + step.change)
 }
 
-// A count, and the room between its quotient and the half-way point in one direction.
-pub data Placement { count: i128, step: Step, room: i128 }
-
-// Returns a draft of the same shape whose divisors are all 1, and whose cells act as if their
-// weights put them where `placement_of` says. A cell whose room is negative is rounded the other
-// way, which leaves its lines with a shortfall. A count may be lowered, and its limits go with it.
-pub fn Draft.with_cells_at(self, placement_of: fn(Cell) -> Placement) -> Draft {
-  var other = Draft { ..self, lines: @lines.map(line => Line { ..line, log_divisor: 0 }) }
-  for index, original in @cells {
-    Placement { count, step, room } = placement_of(original)
-    dropped = Int(original.count - count)
-    real = @limits.at(index)
-    limits = Limits {
-      minimum: max(real.minimum - dropped, 0),
-      maximum: real.maximum.map(maximum => maximum - dropped),
-    }
-
-    other.limits.set(index, limits)
-    other.cells[index] = original.stand_in(count, limits, step, room)
-    other.round(index)
-  }
-
-  other
-}
-
 // Steps a cell until its count is the rounding of its quotient, or it reaches a limit.
 pub inline fn Draft.round(edit self, index: Int) {
   for step in Step.all {
     while @room(@cells[index], step) is some(room) and room < 0 { @step(index, step) }
   }
-}
-
-// Rounds every cell after a move of the divisors, which may be too long to follow step by step.
-pub fn Draft.round_every_cell(edit self) {
-  for index in 0..@cells.size {
-    change = @estimated_change(index, 0)
-    if change == 0 { continue }
-
-    @set_count(index, @cells[index].count + change)
-    @round(index)
-  }
-}
-
-// Returns about how many units rounding would add to a cell, if the logarithm of its quotient grew
-// by this much. It's 0 exactly when the count would stay, and it stops at the range of an Int.
-pub inline fn Draft.estimated_change(self, index: Int, growth: i128) -> Int {
-  cell = @cells[index]
-  for step in Step.all {
-    room = @room(cell, step) else continue
-    beyond = (if step is :up { growth } else { -growth }) - room
-    if beyond <= 0 { continue }
-
-    first = F64(step.change)
-    rest = (F64(cell.count) + first / 2.0) * (first * logarithm.to_natural(beyond)).expm1()
-    (least, most) = range_of(@limits.at(index))
-    return Int(i128((first + rest).to_int_clamped()).clamp(least - cell.count, most - cell.count))
-  }
-
-  0
 }
 
 // If any divisor has strayed far from 1, this moves the lowest level to 0 and closes every gap

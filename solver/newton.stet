@@ -8,7 +8,7 @@
 // The floats here only propose divisors. The draft then rounds its cells as it always does.
 
 import math
-import ./cell { Cell }
+import ./cell { Cell, Step, range_of }
 import ./circuit
 import ./draft { Draft }
 import ./logarithm
@@ -28,7 +28,7 @@ pub fn scale(edit table: Draft) -> Bool {
   taken = strides_to_take(table, supplies, strides)
   for line, stride in strides { table.raise_level(line, -taken * stride) }
 
-  table.round_every_cell()
+  round_every_cell(edit table)
   table.close_gaps()
   taken > 0
 }
@@ -92,7 +92,7 @@ fn strides_to_take(table: Draft, supplies: [F64], strides: [i128]) -> Int {
     var left = copy supplies, changed = List<Int>()
     for index in may_change {
       cell = table.cells[index]
-      change = table.estimated_change(index, moves[cell.row] - moves[cell.column])
+      change = estimated_change(table, index, moves[cell.row] - moves[cell.column])
       if change == 0 { continue }
 
       left[cell.row] -= F64(change)
@@ -109,4 +109,33 @@ fn strides_to_take(table: Draft, supplies: [F64], strides: [i128]) -> Int {
   }
 
   taken
+}
+
+// Rounds every cell after a move of the divisors, which may be too long to follow step by step.
+fn round_every_cell(edit table: Draft) {
+  for index in 0..table.cells.size {
+    change = estimated_change(table, index, 0)
+    if change == 0 { continue }
+
+    table.set_count(index, table.cells[index].count + change)
+    table.round(index)
+  }
+}
+
+// Returns about how many units rounding would add to a cell, if the logarithm of its quotient grew
+// by this much. It's 0 exactly when the count would stay, and it stops at the range of an Int.
+inline fn estimated_change(table: Draft, index: Int, growth: i128) -> Int {
+  cell = table.cells[index]
+  for step in Step.all {
+    room = table.room(cell, step) else continue
+    beyond = (if step is :up { growth } else { -growth }) - room
+    if beyond <= 0 { continue }
+
+    first = F64(step.change)
+    rest = (F64(cell.count) + first / 2.0) * (first * logarithm.to_natural(beyond)).expm1()
+    (least, most) = range_of(table.limits.at(index))
+    return Int(i128((first + rest).to_int_clamped()).clamp(least - cell.count, most - cell.count))
+  }
+
+  0
 }
