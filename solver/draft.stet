@@ -71,7 +71,7 @@ pub inline fn Draft.set_cell(edit self, index: Int, count: i128, limits: Limits)
 }
 
 // Sets a count, as nearly as its limits allow. The caller has to move the divisors to match.
-pub fn Draft.set_count(edit self, index: Int, count: i128) {
+pub inline fn Draft.set_count(edit self, index: Int, count: i128) {
   limits = @limits.at(index)
   edit cell = @cells[index]
   before = cell.count

@@ -26,16 +26,25 @@ const log_of_e =
 // `bit_logs[k]` is the logarithm of 1 + 2^-k.
 const bit_logs: List<i128> = List.filled_by(104, k => factor_log(1, k))
 
-// `digit_logs[place][digit]` is the logarithm of 1 + digit / 256^(place + 1). One factor can leave
-// a little more than its place's worth undone, so the next digit can be a little over 512.
-const digit_logs: List<List<i128>> =
-  List.filled_by(7, place => List.filled_by(520, digit => factor_log(digit, 8 * (place + 1))))
+// One factor can leave a little more than its place's worth undone, so the next digit can be a
+// little over 512.
+const digit_count = 520
+
+// `digit_logs[place][digit]` is the logarithm of 1 + digit / 256^(place + 1).
+const digit_logs: List<List<i128>> = List.filled_by(
+  7,
+  place => List.filled_by(digit_count, digit => factor_log(digit, 8 * (place + 1))),
+)
 
 // After those factors, what's left is so close to 1 that its logarithm is a straight line.
 const slope_point = 56
 const slope = log_of_e >> (wide_point - slope_point)
 
 const natural_unit = F64(2).ln().ldexp(-point)
+
+// These ranges spare `of_int` from testing their product for overflow, which is slow in an i128.
+type Digit = Int where 0 <= it < digit_count
+type PlaceValue = i128 where 0 <= it < wide_one / 128
 
 pub fn of_int(number: i128) -> i128 {
   require 0 < number < wide_one
@@ -48,13 +57,14 @@ pub fn of_int(number: i128) -> i128 {
     gap = wide_one - rest
 
     // The digit is the gap divided by `rest`, which after the first factor is as good as 1.
-    digit = if place == 0 {
+    digit: Digit = if place == 0 {
       Int(gap >> (wide_point - 32 - shift)) / (Int(rest >> (wide_point - 32)) + 1)
     } else {
       Int(gap >> (wide_point - shift))
     }
 
-    rest += (rest >> shift) * digit
+    place_value: PlaceValue = rest >> shift
+    rest += place_value * digit
     added += logs[digit]
   }
 
