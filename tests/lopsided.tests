@@ -45,15 +45,8 @@ fn draw(numbers: Numbers, edit rng: random.Rng) -> Int {
   }
 }
 
-// The totals come from a hidden table. A staircase's only uses the last weighted cell of each row,
-// which forces the others to 0.
-fn possible_request(
-  seed: Int,
-  shape: Shape,
-  weighing: Numbers,
-  counting: Numbers,
-  has_limits: Bool = false,
-) -> Request {
+// A staircase's totals only use the last weighted cell of each row, which forces the others to 0.
+fn lopsided_table(seed: Int, shape: Shape, weighing: Numbers, counting: Numbers) -> HiddenTable {
   var rng = random.new(seed)
   (row_count, column_count) = (rng.between(1, 24), rng.between(1, 24))
   var table = HiddenTable(row_count, column_count)
@@ -76,38 +69,24 @@ fn possible_request(
     }
   }
 
-  if has_limits { with_limits_around(table.request, table.counts, seed) } else { table.request }
+  table
 }
 
-test "every shape gets an answer, with every kind of weight and total" {
-  set_time_limit(120s)
+fn expect_answers(seed: Int, shape: Shape, weighing: Numbers, counting: Numbers) {
+  table = lopsided_table(seed, shape, weighing, counting)
+  for request in [table.request, with_limits_around(table.request, table.counts, seed)] {
+    expect apportion.solve(request).is_valid_for(request)
+  }
+}
+
+test "every shape gets an answer for every kind of weight and total, with limits and without" {
+  set_time_limit(240s)
   (shape, weighing, counting) = (each(Shape.all), each(Numbers.all), each(Numbers.all))
   seed = 100 * Int(shape) + 10 * Int(weighing) + Int(counting)
-  request = possible_request(seed, shape, weighing, counting)
-  expect apportion.solve(request).is_valid_for(request)
+  expect_answers(seed, shape, weighing, counting)
 }
 
-test "so does a generated request" (seed: Int, shape: Shape, weighing: Numbers, counting: Numbers) {
-  set_time_limit(120s)
-  request = possible_request(seed, shape, weighing, counting)
-  expect apportion.solve(request).is_valid_for(request)
-}
-
-test "every shape gets an answer with limits too" {
-  set_time_limit(120s)
-  (shape, weighing, counting) = (each(Shape.all), each(Numbers.all), each(Numbers.all))
-  seed = 100 * Int(shape) + 10 * Int(weighing) + Int(counting)
-  request = possible_request(seed, shape, weighing, counting, has_limits: true)
-  expect apportion.solve(request).is_valid_for(request)
-}
-
-test "so does a generated request with limits" (
-  seed: Int,
-  shape: Shape,
-  weighing: Numbers,
-  counting: Numbers,
-) {
-  set_time_limit(120s)
-  request = possible_request(seed, shape, weighing, counting, has_limits: true)
-  expect apportion.solve(request).is_valid_for(request)
+test "so does a generated table" (seed: Int, shape: Shape, weighing: Numbers, counting: Numbers) {
+  set_time_limit(240s)
+  expect_answers(seed, shape, weighing, counting)
 }

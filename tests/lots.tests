@@ -15,15 +15,17 @@ fn tied_cells(found: Answer) -> List<(Int, Int)> {
   cells
 }
 
-// These are README.md's steps, except that the caller does the drawing.
+// These are README.md's steps, except that the caller does the drawing. Each draw is expected to
+// settle its cell.
 fn settled_by_lot(request: Request, draw: fn([(Int, Int)]) -> (Int, Int)) -> Answer {
   first = apportion.solve(request)
   var drawing = copy request, drawn = copy first
   while drawn.has_ties() {
     (row, column) = draw(tied_cells(drawn))
-    gain = if drawn.ties[row][column] == :rounded_down { 1 } else { 0 }
-    drawing.minimums[(row, column)] = drawn.counts[row][column] + gain
+    won = drawn.counts[row][column] + Int(drawn.ties[row][column] == :rounded_down)
+    drawing.minimums[(row, column)] = won
     drawn = apportion.solve(drawing)
+    expect drawn.counts[row][column] == won and drawn.ties[row][column] is none
   }
 
   first.with_counts(request, drawn.counts) else panic("the drawn table is one that tied")
@@ -57,6 +59,21 @@ test "only the request's own minimum is held after lots are drawn" {
   expect tied_cells(found) == [(0, 0), (0, 1), (1, 0), (1, 1)]
   expect found.held == Map.of_pairs([((0, 2), Hold.raised)])
   expect found.is_valid_for(request)
+}
+
+test "drawing lots by minimums ends in one of the tables that tied" (seed: Int) {
+  request = possible_request(seed, 6, each(1, 3), 3)
+  first = apportion.solve(request)
+
+  var rng = random.new(seed)
+  found = settled_by_lot(request, lots => lots[rng.below(lots.size)])
+  for row, counts in found.counts {
+    for column, count in counts {
+      change = count - first.counts[row][column]
+      expect change == 0
+        or (change, first.ties[row][column]) is (1, some(:rounded_down)) | (-1, some(:rounded_up))
+    }
+  }
 }
 
 test "any draw ends in a valid answer that marks the same cells" (seed: Int) {
@@ -130,24 +147,4 @@ test "a table that didn't tie gets no answer" {
     [[Int.min_value(), Int.max_value()], [2, 3]],
   )
   expect apportion.solve(request).with_counts(request, counts) is none
-}
-
-test "drawing lots by minimums ends in one of the tables that tied" (seed: Int) {
-  var request = possible_request(seed, 6, each(1, 3), 3), rng = random.new(seed)
-  first = apportion.solve(request)
-  var found = copy first
-  while rng.choice(tied_cells(found)) is some((row, column)) {
-    won = found.counts[row][column] + Int(found.ties[row][column] == :rounded_down)
-    request.minimums[(row, column)] = won
-    found = apportion.solve(request)
-    expect found.counts[row][column] == won and found.ties[row][column] is none
-  }
-
-  for row, counts in found.counts {
-    for column, count in counts {
-      change = count - first.counts[row][column]
-      expect change == 0
-        or (change, first.ties[row][column]) is (1, some(:rounded_down)) | (-1, some(:rounded_up))
-    }
-  }
 }
