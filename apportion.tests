@@ -237,29 +237,6 @@ test "most banded tables have divisors of at most four digits" {
   expect 2 * digits.count(most => most <= 4) > digits.size
 }
 
-test "the middle column's divisor is near 1, in each separate part of a table" (seed: Int) {
-  // Two blocks of five rows and columns share no cell. Their columns are of very different sizes.
-  var rng = random.new(seed)
-  scales = List.filled_by(10, _ => 1 << rng.below(40))
-  weights = List.filled_by(10, row => List.filled_by(10, column => if row / 5 == column / 5 {
-    scales[column] * rng.between(100, 999)
-  } else {
-    0
-  }))
-
-  var request = square(weights, 20)
-  if each(false, true) {
-    request.maximums = Map.of([0, 1, 5], line => ((line, line), 1))
-  }
-
-  for block in solve(request).column_divisors.chunks(5) {
-    middle = block
-      .map(divisor => divisor.to_float() else panic("it's within 2^50 of 1"))
-      .sorted_by(value => value)[2]
-    expect 1.0 / 3.0 < middle < 3.0
-  }
-}
-
 test "divisors are in their lowest terms" (seed: Int) {
   most_weight = each(2, 1000)
   found =

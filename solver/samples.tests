@@ -13,6 +13,13 @@ pub const election = Request {
   column_totals: [7, 5, 8],
 }
 
+// README.md's first example.
+pub const council = Request {
+  weights: [[5210, 3120, 1480], [2050, 4400, 3900], [1700, 640, 2980]],
+  row_totals: [7, 8, 5],
+  column_totals: [7, 6, 7],
+}
+
 // Returns a request that's known to be possible. About a quarter of its weights are zero.
 pub fn possible_request(seed: Int, most_lines: Int, most_weight: Int, most_count: Int) -> Request {
   random_table(seed, most_lines, most_weight, most_count).request
@@ -40,6 +47,21 @@ pub fn with_limits_around(take request: Request, counts: [List<Int>], seed: Int)
   }
 
   request
+}
+
+// Adds a separate part to the table, in which a minimum has to raise a cell. So the answer can't be
+// the one without limits.
+pub fn with_a_raised_cell(request: Request) -> Request {
+  zeros = request.column_totals.map(_ => 0)
+  var minimums = copy request.minimums
+  minimums[(request.row_totals.size, zeros.size)] = 1
+  Request {
+    weights: request.weights.map(row => row + [0, 0]) + [zeros + [1, 9], zeros + [9, 1]],
+    row_totals: request.row_totals + [1, 1],
+    column_totals: request.column_totals + [1, 1],
+    minimums,
+    maximums: request.maximums,
+  }
 }
 
 fn random_table(seed: Int, most_lines: Int, most_weight: Int, most_count: Int) -> HiddenTable {

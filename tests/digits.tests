@@ -1,7 +1,7 @@
 // Requests that ask for their divisors to be rounded.
 
 import apportion { Answer, Hold, Request }
-import ../solver/samples { limited_request, possible_request }
+import ../solver/samples { council, limited_request, possible_request }
 
 fn with_digits(request: Request, digits: Int?) -> Request {
   Request { ..request, divisor_digits: digits }
@@ -20,12 +20,6 @@ fn divisors(request: Request, digits: Int?) -> Text {
 fn expect_unmarked(request: Request, counts: List<List<Int>>) {
   found = apportion.solve(request)
   expect found.counts == counts and not found.has_ties() and found.held.is_empty()
-}
-
-const council = Request {
-  weights: [[5210, 3120, 1480], [2050, 4400, 3900], [1700, 640, 2980]],
-  row_totals: [7, 8, 5],
-  column_totals: [7, 6, 7],
 }
 
 test "a column's divisor is rounded, and the check still accepts the longer one" {

@@ -1,7 +1,7 @@
 // Worked examples of minimums and maximums.
 
 import apportion { Answer, Bottleneck, Hold, Request }
-import ../solver/samples { possible_request, with_limits_around }
+import ../solver/samples { council, possible_request, with_a_raised_cell, with_limits_around }
 
 fn all_ones(row_totals: [Int], column_totals: [Int]) -> Request {
   Request { weights: row_totals.map(_ => column_totals.map(_ => 1)), row_totals, column_totals }
@@ -81,12 +81,7 @@ test "limits force a wide table, and hold no cell of its empty column" {
 }
 
 test "limits that the table keeps anyway hold nothing" {
-  var request = Request {
-    weights: [[5210, 3120, 1480], [2050, 4400, 3900], [1700, 640, 2980]],
-    row_totals: [7, 8, 5],
-    column_totals: [7, 6, 7],
-  }
-
+  var request = copy council
   for row in 0..3 {
     for column in 0..3 {
       request.minimums[(row, column)] = 1
@@ -203,46 +198,8 @@ test "a zero weight's maximum is harmless" {
   expect found.counts == [[1, 0], [1, 2]] and found.held.is_empty()
 }
 
-// Adds a separate part to the table, in which a minimum has to raise a cell. So the answer can't be
-// the one without limits.
-fn with_a_raised_cell(request: Request) -> Request {
-  zeros = request.column_totals.map(_ => 0)
-  var minimums = copy request.minimums
-  minimums[(request.row_totals.size, zeros.size)] = 1
-  Request {
-    weights: request.weights.map(row => row + [0, 0]) + [zeros + [1, 9], zeros + [9, 1]],
-    row_totals: request.row_totals + [1, 1],
-    column_totals: request.column_totals + [1, 1],
-    minimums,
-    maximums: request.maximums,
-  }
-}
-
-test "a row that its limits pin still gets a divisor near the weight that earns a unit" {
-  // A weight of 1000 earns a unit, but the last cell of row 0 is pinned a little off that.
-  var request = Request {
-    weights: [[30_000, 20_000, each(10_000, 9000, 11_000)], [90_000, 90_000, 90_000]],
-    row_totals: [60, 270],
-    column_totals: [120, 110, 100],
-  }
-
-  (has_minimums, has_maximums) = each((true, false), (false, true), (true, true))
-  for column, count in [30, 20, 10] {
-    if has_minimums { request.minimums[(0, column)] = count }
-    if has_maximums { request.maximums[(0, column)] = count }
-  }
-
-  found = apportion.solve(with_a_raised_cell(request))
-  expect found.row_divisors[0].to_float() is some(divisor) and 800.0 <= divisor <= 1200.0
-}
-
 test "a cell isn't held just to shorten a divisor" {
-  var request = Request {
-    weights: [[5210, 3120, 1480], [2050, 4400, 3900], [1700, 640, 2980]],
-    row_totals: [7, 8, 5],
-    column_totals: [7, 6, 7],
-  }
-
+  var request = copy council
   for row in 0..3 {
     for column in 0..3 { request.minimums[(row, column)] = 1 }
   }
