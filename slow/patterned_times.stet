@@ -1,4 +1,4 @@
-// Runs test/patterned_pace.stet's tables at the sizes that README.md gives, which takes about five
+// Runs test/patterned_pace.stet's tables at sizes of 500 and 1,000, which takes about five
 // minutes. Build it with `stet build slow/patterned_times.stet -o tmp/patterned_times`.
 
 import ../test/support/patterned { Pattern, most_times_slower, patterned_table }
