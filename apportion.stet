@@ -10,7 +10,7 @@ import ./model/request
 import ./model/ties
 import ./solver/feasibility
 import ./solver/rounding
-import ./solver/search
+import ./solver/search as solver
 
 pub type Limits = request.Limits
 pub type Request = request.Request
@@ -82,15 +82,15 @@ fn solve_unrounded(wanted: Request) -> Answer fails Problem {
 
   // A search with limits may leave a quotient past one that the table would have kept anyway, so
   // the search without them goes first.
-  free = checked_search(wanted.without_limits())
+  free = search(wanted.without_limits())
   if not wanted.has_limits() or (not free.has_ties() and free.is_valid_for(wanted)) { return free }
-  checked_search(wanted)
+  search(wanted)
 }
 
-fn checked_search(possible: Request) -> Answer {
+fn search(possible: Request) -> Answer {
   claim answer.is_valid(possible, result) and ties.are_real(possible, result)
 
-  found = search.find_answer(possible)
+  found = solver.find_answer(possible)
   if not found.is_valid_for(possible) { panic("the search found an answer that breaks the rules") }
   if not ties.are_on_rings(possible, found) { panic("the search marked a cell that can't change") }
   found

@@ -22,7 +22,7 @@ pub const widest_gap = 128 * logarithm.one
 // `shortfall` is how many units the line still lacks, and is negative if it has too many.
 pub data Line { cells: List<Int> = [], total: Int, shortfall: i128, log_divisor: i128 = 0 }
 
-// `has_limits` is whether the request has any.
+// `has_limits` is whether the request names any, even a minimum of 0.
 pub data Draft {
   row_count: Size,
   lines: List<Line>,

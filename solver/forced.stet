@@ -39,7 +39,7 @@ pub fn SetAside.put_back(self, edit table: Draft) {
   for group in 0..@groups.count { move_clear(edit table, @groups, group) }
 }
 
-// Returns a count for each cell, in real units, that keeps the totals and the limits.
+// Returns a count for each cell that keeps the totals and the limits.
 fn any_possible_counts(table: Draft) -> List<Int> {
   totals = table.lines.map(line => line.total)
   var network = Transport(:rows, totals[..table.row_count], totals[table.row_count..])
