@@ -163,6 +163,9 @@ pub fn digits_change_only_divisors(request: Request, digits: Int) -> ProofOnly<B
   claim result
 
   asking = Request { ..request, divisor_digits: digits }
+  prove asking.is_well_formed() == request.is_well_formed()
+  prove identical(Request { ..asking, divisor_digits: none }, request)
+
   plain = apportion.solve(request) catch refusal {
     _ = apportion.solve(asking) catch problem { return proof_only(problem == refusal) }
     return proof_only(false)
